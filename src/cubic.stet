@@ -1,0 +1,71 @@
+// Finds the integer roots of a polynomial of degree three or less, with no floating point.
+import ./whole { Whole, sign_of }
+
+// Each field is the coefficient of that power of the unknown. Any of them may be zero.
+pub data Cubic<N: Whole> { constant: N, linear: N, square: N, cube: N }
+
+// In a range shorter than this, trying each number is quicker than bisecting.
+const short_range = 32
+
+pub fn zero<N: Whole>() -> Cubic<N> {
+  Cubic { constant: N.exactly(0), linear: N.exactly(0), square: N.exactly(0), cube: N.exactly(0) }
+}
+
+pub spec fn Cubic.value_at(self, x: Int) -> Int {
+  @constant.worth() + @linear.worth() * x + @square.worth() * x * x + @cube.worth() * x * x * x
+}
+
+// Returns the least integer root from `low` to `high`, if there is one.
+pub fn Cubic.first_root(self, low: N, high: N) -> N? {
+  var x = copy low
+  while not high.is_below(x) {
+    if @is_root(x) { return x }
+    is_short = high.minus(x).is_below(N.exactly(short_range))
+    x = if is_short { x.plus(N.exactly(1)) } else { @next_candidate(x, high) }
+  }
+
+  none
+}
+
+pub fn Cubic.is_root(self, x: N) -> Bool {
+  claim if succeeds { result == (@value_at(x.worth()) == 0) }
+
+  @cube.times(x).plus(@square).times(x).plus(@linear).times(x).plus(@constant).signum() == 0
+}
+
+// Returns the first number above `low` that could be a root, or `high + 1` if none up to `high`
+// can. By the Budan-Fourier theorem, the count of sign changes never rises, and it drops at every
+// root.
+fn Cubic.next_candidate(self, low: N, high: N) -> N {
+  changes = @sign_changes(low)
+  if @sign_changes(high) == changes { return high.plus(N.exactly(1)) }
+
+  var same = copy low, dropped = copy high
+  while N.exactly(1).is_below(dropped.minus(same)) {
+    middle = same.plus(dropped).over(N.exactly(2))
+    if @sign_changes(middle) == changes { same = middle } else { dropped = middle }
+  }
+
+  dropped
+}
+
+// Counts the changes of sign along the polynomial and its three derivatives at x.
+fn Cubic.sign_changes(self, x: N) -> Int {
+  // Horner's rule, repeated, gives the Taylor coefficients at x, which have the same signs.
+  lead = @cube.times(x)
+  first = lead.plus(@square)
+  second = first.times(x).plus(@linear)
+  value = second.times(x).plus(@constant)
+  slope = lead.plus(first).times(x).plus(second)
+  bend = lead.plus(lead).plus(first)
+  count_changes(value.signum(), slope.signum(), bend.signum(), @cube.signum())
+}
+
+type Sign = Int where -1 <= it <= 1
+
+// Zeros are passed over.
+fn count_changes(a: Sign, b: Sign, c: Sign, d: Sign) -> Int {
+  up_to_b = if b == 0 { a } else { b }
+  up_to_c = if c == 0 { up_to_b } else { c }
+  Int(a * b < 0) + Int(up_to_b * c < 0) + Int(up_to_c * d < 0)
+}
