@@ -1,0 +1,18 @@
+import ./samples { sum_of }
+
+fn spans(problem: Problem) -> List<(Int, Int)> {
+  problem.groups.map(group => (Int(group.start), Int(group.end)))
+}
+
+test "copies and particles that no sum tells apart share a group" {
+  particles = [Particle { name: "a", copies: 2 }, Particle { name: "b" }, Particle { name: "c" }]
+  problem = Problem(particles, [sum_of(:charges, [1, 1, 1]), sum_of(:cubes, [4, 5, 4])], 1)
+  expect problem.names == ["a.1", "a.2", "c", "b"]
+  expect spans(problem) == [(0, 3), (0, 3), (0, 3), (3, 4)]
+  expect problem.sums[1] == sum_of(:cubes, [4, 4, 4, 5])
+}
+
+test "a different multiplicity keeps particles apart, even if weights make up for it" {
+  particles = [Particle { name: "a", multiplicity: 2 }, Particle { name: "b" }]
+  expect spans(Problem(particles, [sum_of(:charges, [2, 2])], 1)) == [(0, 1), (1, 2)]
+}
