@@ -1,0 +1,180 @@
+// Reads a problem file. README.md describes the format.
+import big { Integer }
+import scan { Scanner }
+import unicode
+import ./problem { Particle, Positive, Power, Problem, Sum }
+
+// What's wrong with a file. There's no place if something is missing from the whole of it.
+pub data Mistake { place: scan.Position?, message: Text }
+
+// A particle, by its index, and its weight in a sum.
+type Term { particle: Size, numerator: Int, denominator: Positive }
+
+// A sum with no list of terms is over all the particles.
+type WrittenSum { power: Power, terms: List<Term>? }
+
+// What the lines so far have said.
+type Draft { limit: Positive? = none, particles: List<Particle> = [], sums: List<WrittenSum> = [] }
+
+const digits = ascii_set("0123456789")
+
+// `limit`, if there is one, takes the place of the file's.
+pub fn read_problem(text: Str, limit: Positive? = none) -> Problem {
+  var draft = Draft {}
+  for index, line in text.trim_prefix("\u{feff}").lines() {
+    draft.read_line(line) catch e {
+      fail Mistake {
+        place: scan.Position { line: index + 1, column: e.column },
+        message: e.message,
+      }
+    }
+  }
+
+  if draft.particles.is_empty() { fail missing("there are no particles") }
+  chosen =
+    limit else draft.limit else fail missing("there's no limit: add a line such as `limit 10`")
+  Problem(draft.particles, draft.sums.map(sum => sum.in_integers(draft.particles)), chosen)
+}
+
+fn missing(message: Str) -> Mistake { Mistake { place: none, message } }
+
+fn Draft.read_line(edit self, line: Str) {
+  var scanner = scan.new(line, scan.Comments { line: "#" })
+  if scanner.skip_to_token() is none { return }
+
+  start = scanner.offset()
+  match read_word(edit scanner) {
+    "limit" if @limit is not none => fail scanner.error_at(start, "the limit is given twice")
+    "limit" => @limit = read_positive(edit scanner)
+    "particle" => @particles.push(read_particle(edit scanner, @particles))
+    "sum" => @sums.push(read_sum(edit scanner, @particles))
+    else => fail scanner.error_at(start, "expected `limit`, `particle` or `sum`")
+  }
+
+  if scanner.skip_to_token() is not none { fail scanner.error("expected the end of the line") }
+}
+
+// NAME [multiplicity N] [copies N], with the last two in either order.
+fn read_particle(edit scanner: Scanner, earlier: [Particle]) -> Particle {
+  name_start = token_start(edit scanner)
+  name = read_name(edit scanner)
+  if earlier.any(particle => particle.name == name) {
+    fail scanner.error_at(name_start, "there's already a particle named {name}")
+  }
+
+  var multiplicity: Positive? = none, copies: Positive? = none
+  while scanner.skip_to_token() is not none {
+    start = scanner.offset()
+    word = read_word(edit scanner)
+    match word {
+      "multiplicity" if multiplicity is none => multiplicity = read_positive(edit scanner)
+      "copies" if copies is none => copies = read_positive(edit scanner)
+      "multiplicity" | "copies" => fail scanner.error_at(start, "`{word}` is given twice")
+      else => fail scanner.error_at(start, "expected `multiplicity` or `copies`")
+    }
+  }
+
+  Particle { name, multiplicity: multiplicity else 1, copies: copies else 1 }
+}
+
+// POWER [: TERM + TERM - TERM ...]
+fn read_sum(edit scanner: Scanner, particles: [Particle]) -> WrittenSum {
+  start = token_start(edit scanner)
+  power = Power.from_name(read_word(edit scanner))
+    else fail scanner.error_at(start, "expected `charges`, `squares` or `cubes`")
+  if scanner.skip_to_token() is none { return WrittenSum { power, terms: none } }
+  if not scanner.eat_token(":") { fail scanner.error("expected `:` before the sum's terms") }
+
+  var terms = List<Term>()
+  while terms.is_empty() or scanner.skip_to_token() is not none {
+    terms.push(read_term(edit scanner, particles, terms))
+  }
+
+  WrittenSum { power, terms }
+}
+
+// SIGN [N [/ N]] NAME. A sum's first term needs no sign.
+fn read_term(edit scanner: Scanner, particles: [Particle], earlier: [Term]) -> Term {
+  is_negative = scanner.eat_token("-")
+  has_sign = is_negative or scanner.eat_token("+")
+  if not has_sign and not earlier.is_empty() { fail scanner.error("expected `+` or `-`") }
+
+  has_weight = scanner.skip_to_token() is some('0'..='9')
+  magnitude = if has_weight { read_number(edit scanner) } else { 1 }
+  denominator = if has_weight and scanner.eat_token("/") { read_positive(edit scanner) } else { 1 }
+
+  start = token_start(edit scanner)
+  name = read_name(edit scanner)
+  particle = particles.find_where(each => each.name == name)
+    else fail scanner.error_at(start, "no particle named {name} is listed above")
+  if earlier.any(term => term.particle == particle) {
+    fail scanner.error_at(start, "{name} is in this sum twice")
+  }
+
+  Term { particle, numerator: if is_negative { -magnitude } else { magnitude }, denominator }
+}
+
+fn read_name(edit scanner: Scanner) -> Text {
+  start = token_start(edit scanner)
+  if not (scanner.peek() is some(first) and unicode.is_letter(first)) {
+    fail scanner.error_at(start, "expected a particle's name")
+  }
+
+  read_word(edit scanner)
+}
+
+fn read_word(edit scanner: Scanner) -> Text {
+  scanner.eat_chars_while(c => unicode.is_letter(c) or c is '0'..='9' | '_' | '\'')
+}
+
+fn read_positive(edit scanner: Scanner) -> Positive {
+  start = token_start(edit scanner)
+  Positive.of(read_number(edit scanner)) else fail scanner.error_at(start, "expected 1 or more")
+}
+
+fn read_number(edit scanner: Scanner) -> Int {
+  start = token_start(edit scanner)
+  written = scanner.eat_while(digits)
+  if written.is_empty() or scanner.eat(".") {
+    fail scanner.error_at(start, "expected a whole number")
+  }
+
+  written.to_int() else fail scanner.error_at(start, "expected a number below 2^63")
+}
+
+fn token_start(edit scanner: Scanner) -> Size {
+  _ = scanner.skip_to_token()
+  scanner.offset()
+}
+
+// Multiplies each weight by its particle's multiplicity, and clears the denominators.
+fn WrittenSum.in_integers(self, particles: [Particle]) -> Sum {
+  weights = if @terms is some(terms) {
+    whole_weights(terms, particles.size)
+  } else {
+    List.filled(particles.size, Integer.from_int(1))
+  }
+
+  coefficients = List.filled_by(particles.size, i => weights[i].mul_int(particles[i].multiplicity))
+  Sum { power: @power, coefficients }
+}
+
+// Returns each particle's weight times the least common denominator.
+fn whole_weights(terms: [Term], particle_count: Size) -> List<Integer> {
+  var common = Integer.from_int(1)
+  for term in terms {
+    rest = divide(common, term.denominator).remainder.to_int() else panic("it's below the divisor")
+    common = common.mul_int(term.denominator / rest.gcd(term.denominator))
+  }
+
+  var weights = List.filled(particle_count, Integer.from_int(0))
+  for term in terms {
+    weights[term.particle] = divide(common, term.denominator).quotient.mul_int(term.numerator)
+  }
+
+  weights
+}
+
+fn divide(number: Integer, divisor: Positive) -> big.Division {
+  number.div_rem_floor(Integer.from_int(divisor)) else panic("the divisor is positive")
+}

@@ -1,0 +1,73 @@
+import ./samples { fermions, sum_of }
+
+const every_feature = """
+  # A comment.
+  particle Q copies 2 multiplicity 6
+  particle ν_R'  # Another.
+
+  sum cubes
+  particle e2
+  sum squares: -1/4 Q + 5/6 ν_R' - e2
+  sum charges:2Q+0 e2
+  limit 7
+  """
+
+test "reads particles, weights and a limit" {
+  problem = read_problem(each(every_feature, "\u{feff}" + every_feature.replace("\n", "\r\n")))
+  expect problem.names == ["Q.1", "Q.2", "ν_R'", "e2"]
+  expect problem.limit == 7
+  expect problem.sums == [
+    sum_of(:cubes, [6, 6, 1, 1]),
+    sum_of(:squares, [-18, -18, 10, -12]),
+    sum_of(:charges, [12, 12, 0, 0]),
+  ]
+}
+
+test "a limit that's passed in replaces the file's, or supplies it" {
+  text = "particle x copies 5\nsum charges\nsum cubes\n" + each("", "limit 3")
+  expect read_problem(text, 9) == fermions(5, 9)
+}
+
+test "a mistake is reported where it is" {
+  (line, column, message) = each(
+    ("charge a", 1, "expected `limit`, `particle` or `sum`"),
+    ("limit 0", 7, "expected 1 or more"),
+    ("limit -1", 7, "expected a whole number"),
+    ("limit 1e6", 8, "expected the end of the line"),
+    ("limit 9223372036854775808", 7, "expected a number below 2^63"),
+    ("particle", 9, "expected a particle's name"),
+    ("particle a", 10, "there's already a particle named a"),
+    ("particle b 3", 12, "expected `multiplicity` or `copies`"),
+    ("particle b multiplicity 0", 25, "expected 1 or more"),
+    ("particle b copies 2 copies 2", 21, "`copies` is given twice"),
+    ("sum fourths", 5, "expected `charges`, `squares` or `cubes`"),
+    ("sum cubes a", 11, "expected `:` before the sum's terms"),
+    ("sum cubes:", 11, "expected a particle's name"),
+    ("sum cubes: a +", 15, "expected a particle's name"),
+    ("sum cubes: a a", 14, "expected `+` or `-`"),
+    ("sum cubes: a - a", 16, "a is in this sum twice"),
+    ("sum cubes: A", 12, "no particle named A is listed above"),
+    ("sum cubes: 1/0 a", 14, "expected 1 or more"),
+    ("sum cubes: 0.5 a", 12, "expected a whole number"),
+  )
+  expect mistake_in("particle a\n{line}")
+    == Mistake { place: scan.Position { line: 2, column }, message }
+}
+
+test "a file needs a particle and one limit" {
+  expect mistake_in("limit 1")?.message == "there are no particles"
+  expect mistake_in("particle a")?.message == "there's no limit: add a line such as `limit 10`"
+  expect mistake_in("limit 1\nlimit 1")?.message == "the limit is given twice"
+}
+
+test "a damaged file is read or refused, and never panics" (position: u16, new_byte: u8?) {
+  var input = copy every_feature.bytes
+  index = Int(position) % input.size
+  if new_byte is some(byte) { input[index] = byte } else { input.truncate(index) }
+  _ = mistake_in(input.utf8_lossy())
+}
+
+fn mistake_in(text: Str) -> Mistake? {
+  _ = read_problem(text) catch mistake { return mistake }
+  none
+}
