@@ -1,0 +1,105 @@
+// Plans a search of the lattice that the linear sums leave. Each stage adds a multiple of one basis
+// vector to the charges. Every other condition goes to the last stage that can affect it, where it
+// has just one unknown: an inequality then bounds the multiple, and a sum is a polynomial in it.
+import big { Integer }
+import ./lattice { Vector }
+import ./problem { Power, Problem, Sum }
+import ./whole { Whole }
+
+pub data Stage<N: Whole> {
+  moves: List<Move<N>>,
+  bounds: List<Bound<N>>,
+  equations: List<Equation<N>>,
+}
+
+// A nonzero entry of the stage's basis vector.
+pub data Move<N: Whole> { position: Size, step: N }
+
+// The inequality's slack grows by `slope`, which isn't zero, with each multiple.
+pub data Bound<N: Whole> { inequality: Inequality, slope: N }
+
+// A sum of squares or cubes, without its zero terms.
+pub data Equation<N: Whole> { power: Power, terms: List<Term<N>> }
+
+pub data Term<N: Whole> { position: Size, coefficient: N, step: N }
+
+// A condition on the charges at one or two positions.
+pub type Inequality =
+  | not_above_limit(Size)
+  | not_below_limit(Size)
+  | descending(Size, Size)
+  | total_not_negative(Size, Size)
+
+// The inequality holds if this is zero or more.
+pub fn Inequality.slack<N: Whole>(self, charges: [N], limit: N) -> N {
+  match self {
+    :not_above_limit(i) => limit.minus(charges[i])
+    :not_below_limit(i) => limit.plus(charges[i])
+    :descending(i, j) => charges[i].minus(charges[j])
+    :total_not_negative(i, j) => charges[i].plus(charges[j])
+  }
+}
+
+// If the basis is in echelon form, each stage is the last to move some charge, and so has a bound
+// on either side.
+pub fn stages<N: Whole>(problem: Problem, basis: [Vector]) -> List<Stage<N>> {
+  var planned = basis.map(vector => Stage<N> { moves: moves<N>(vector), bounds: [], equations: [] })
+  for inequality in inequalities(problem) {
+    last = basis.find_last_where(vector => not slope(inequality, vector).is_zero()) else continue
+    planned[last].bounds.push(Bound {
+      inequality,
+      slope: N.narrowed(slope(inequality, basis[last])),
+    })
+  }
+
+  for sum in problem.sums {
+    if sum.power == :charges { continue }
+    last = basis.find_last_where(vector => affects(vector, sum)) else continue
+    planned[last].equations.push(equation<N>(sum, basis[last]))
+  }
+
+  planned
+}
+
+// These hold for every assignment that's within the limit and in standard form. They also hold when
+// all the charges are zero, as every sum does, so a condition that no stage affects can be dropped.
+fn inequalities(problem: Problem) -> List<Inequality> {
+  var all = List<Inequality>()
+  for i, group in problem.groups {
+    all.push(:not_above_limit(i))
+    all.push(:not_below_limit(i))
+    if i > group.start { all.push(:descending(i - 1, i)) }
+  }
+
+  // Without this, the assignment's negative would start with a larger charge.
+  if problem.groups.first() is some(group) { all.push(:total_not_negative(0, group.end - 1)) }
+  all
+}
+
+fn slope(inequality: Inequality, vector: Vector) -> Integer {
+  inequality.slack(vector, Integer.from_int(0))
+}
+
+fn affects(vector: Vector, sum: Sum) -> Bool {
+  any i, step in vector { not step.is_zero() and not sum.coefficients[i].is_zero() }
+}
+
+fn moves<N: Whole>(vector: Vector) -> List<Move<N>> {
+  var nonzero = List<Move<N>>()
+  for position, step in vector {
+    if not step.is_zero() { nonzero.push(Move { position, step: N.narrowed(step) }) }
+  }
+
+  nonzero
+}
+
+fn equation<N: Whole>(sum: Sum, vector: Vector) -> Equation<N> {
+  var terms = List<Term<N>>()
+  for position, coefficient in sum.coefficients {
+    if coefficient.is_zero() { continue }
+    step = N.narrowed(vector[position])
+    terms.push(Term { position, coefficient: N.narrowed(coefficient), step })
+  }
+
+  Equation { power: sum.power, terms }
+}
