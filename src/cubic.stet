@@ -15,6 +15,35 @@ pub spec fn Cubic.value_at(self, x: Int) -> Int {
   @constant.worth() + @linear.worth() * x + @square.worth() * x * x + @cube.worth() * x * x * x
 }
 
+pub fn Cubic.is_zero(self) -> Bool {
+  @constant.signum() == 0
+    and @linear.signum() == 0
+    and @square.signum() == 0
+    and @cube.signum() == 0
+}
+
+// Adds weight * (base + step * x)^2.
+pub fn Cubic.add_square(edit self, weight: N, base: N, step: N) {
+  @constant = @constant.plus(weight.times(base).times(base))
+  if step.signum() == 0 { return }
+
+  moving = weight.times(step)
+  @linear = @linear.plus(moving.times(base).times(N.exactly(2)))
+  @square = @square.plus(moving.times(step))
+}
+
+// Adds weight * (base + step * x)^3.
+pub fn Cubic.add_cube(edit self, weight: N, base: N, step: N) {
+  @constant = @constant.plus(weight.times(base).times(base).times(base))
+  if step.signum() == 0 { return }
+
+  moving = weight.times(step)
+  mixed = moving.times(base).times(N.exactly(3))
+  @linear = @linear.plus(mixed.times(base))
+  @square = @square.plus(mixed.times(step))
+  @cube = @cube.plus(moving.times(step).times(step))
+}
+
 // Returns the least integer root from `low` to `high`, if there is one.
 pub fn Cubic.first_root(self, low: N, high: N) -> N? {
   var x = copy low

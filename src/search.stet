@@ -1,0 +1,111 @@
+// Searches the freedom that the linear sums leave, depth first, by the stages of a plan.
+import big { Integer }
+import ./cubic { Cubic }
+import ./lattice { Vector }
+import ./plan { Equation, Stage }
+import ./problem { Problem }
+import ./standard
+import ./whole { Overflow, Whole }
+
+// Returns the standard assignments within the limit that are in the basis's lattice and cancel the
+// sums of squares and cubes. It uses the narrowest integers that don't overflow.
+pub fn assignments(problem: Problem, basis: [Vector]) -> List<List<Int>> {
+  search_in<Int>(problem, basis) catch Overflow(_) {
+    search_in<i128>(problem, basis) catch Overflow(_) {
+      search_in<Integer>(problem, basis) catch Overflow(_) { panic("big integers don't overflow") }
+    }
+  }
+}
+
+fn search_in<N: Whole>(problem: Problem, basis: [Vector]) -> List<List<Int>> {
+  var walk = Walk<N> { charges: List.filled(problem.width(), N.exactly(0)), found: [] }
+  walk.descend(problem, plan.stages<N>(problem, basis))
+  walk.found
+}
+
+// `charges` is the total of the multiples that have been chosen so far.
+type Walk<N: Whole> { charges: List<N>, found: List<List<Int>> }
+
+// Tries every way to finish the remaining stages, and leaves the charges as they were.
+fn Walk.descend(edit self, problem: Problem, stages: [Stage<N>]) {
+  stage = stages.first() else return @record(problem)
+  (low, high) = @multiples(stage, N.exactly(problem.limit), is_last: stages.size == 1)
+  if high.is_below(low) { return }
+
+  polynomial = @polynomial_to_solve(stage)
+  var next = copy low, applied = N.exactly(0)
+  while polynomial.first_root(next, high) is some(multiple) {
+    @shift(stage, multiple.minus(applied))
+    if stage.equations.size <= 1 or @meets_equations(stage) { @descend(problem, stages[1..]) }
+    next = multiple.plus(N.exactly(1))
+    applied = multiple
+  }
+
+  @shift(stage, N.exactly(0).minus(applied))
+}
+
+// Returns the least and the greatest multiple that are worth trying.
+fn Walk.multiples(self, stage: Stage<N>, limit: N, is_last: Bool) -> (N, N) {
+  // How far the multiple may go below zero, and above it.
+  var down: N? = none, up: N? = none
+  if is_last and @charges.all(charge => charge.signum() == 0) {
+    // Anything further would be a common factor.
+    (down, up) = (N.exactly(1), N.exactly(1))
+  }
+
+  for bound in stage.bounds {
+    slack = bound.inequality.slack(@charges, limit)
+    if bound.slope.signum() > 0 {
+      tighten(edit down, slack.over(bound.slope))
+    } else {
+      tighten(edit up, slack.over(N.exactly(0).minus(bound.slope)))
+    }
+  }
+
+  (some(below), some(above)) = (down, up) else panic("the limit bounds each stage on both sides")
+  (N.exactly(0).minus(below), above)
+}
+
+fn tighten<N: Whole>(edit reach: N?, take allowed: N) {
+  if not (reach is some(known) and known.is_below(allowed)) { reach = allowed }
+}
+
+// Returns the first of the stage's polynomials that isn't zero everywhere. If there's none, every
+// multiple is a root.
+fn Walk.polynomial_to_solve(self, stage: Stage<N>) -> Cubic<N> {
+  for equation in stage.equations {
+    candidate = @polynomial(equation)
+    if not candidate.is_zero() { return candidate }
+  }
+
+  cubic.zero<N>()
+}
+
+fn Walk.meets_equations(self, stage: Stage<N>) -> Bool {
+  stage.equations.all(equation => @polynomial(equation).constant.signum() == 0)
+}
+
+// Expands the total of coefficient * (charge + step * x)^power in powers of x.
+fn Walk.polynomial(self, equation: Equation<N>) -> Cubic<N> {
+  var total = cubic.zero<N>()
+  for term in equation.terms {
+    if equation.power == :cubes {
+      total.add_cube(term.coefficient, @charges[term.position], term.step)
+    } else {
+      total.add_square(term.coefficient, @charges[term.position], term.step)
+    }
+  }
+
+  total
+}
+
+fn Walk.shift(edit self, stage: Stage<N>, multiple: N) {
+  for move in stage.moves {
+    @charges[move.position] = @charges[move.position].plus(move.step.times(multiple))
+  }
+}
+
+fn Walk.record(edit self, problem: Problem) {
+  charges = @charges.map(charge => charge.as_int() else panic("a charge is within the limit"))
+  if standard.is_standard(problem, charges) { @found.push(charges) }
+}

@@ -1,0 +1,46 @@
+import ./parse
+import ./samples { fermions }
+
+fn listed(problem: Problem) -> List<List<Int>> {
+  :searched(entries) = solve(problem) else panic("the linear sums leave some freedom")
+  entries.map(entry => entry.charges)
+}
+
+// A problem about the particles a, b and c.
+fn abc(sums: [Str], limit: Int) -> Problem {
+  parse.read_problem(
+    "particle a\nparticle b\nparticle c\n" + sums.map(sum => "sum {sum}").join("\n"),
+    limit,
+  )
+}
+
+test "the smallest five charges with no opposite pair need a 9" {
+  expect listed(fermions(5, 9)).filter(charges => not charges.has(0)) == [[9, 5, 1, -7, -8]]
+}
+
+test "a sum that vanishes along a whole line gives every point on it" {
+  expect listed(fermions(4, 3))
+    == [[1, 0, 0, -1], [1, 1, -1, -1], [2, 1, -1, -2], [3, 1, -1, -3], [3, 2, -2, -3]]
+}
+
+test "two sums that are settled together both have to cancel" {
+  expect listed(abc(["squares: a + b - c", "cubes: a + b - 91/125 c"], 99)) == [[4, 3, 5]]
+}
+
+test "only linear sums rule everything out" {
+  expect solve(abc(["charges", "charges: a - b", "charges: b - c"], 9)) == :ruled_out
+  expect solve(abc(["squares"], 9)) == :searched([])
+  expect solve(abc(["charges: 10 a - b", "charges: c"], 9)) == :searched([])
+}
+
+test "a single direction is answered at once, whatever the limit" {
+  expect listed(fermions(2, Int.max_value())) == [[1, -1]]
+}
+
+test "charges whose cubes outgrow 64 or 128 bits are still exact" {
+  huge = each(10.pow(7), 10.pow(15), Int.max_value())
+  line: List<Text> = ["charges: a + b", "charges: a - {huge} c"]
+  expect listed(abc([line[0], line[1], "cubes: a + b"], huge)) == [[huge, -huge, 1]]
+  expect listed(abc([line[0], line[1], "cubes: a + b"], huge - 1)).is_empty()
+  expect listed(abc([line[0], line[1], "cubes"], huge)).is_empty()
+}
