@@ -4,7 +4,7 @@
 import big { Integer }
 import ./lattice { Vector }
 import ./problem { Power, Problem, Sum }
-import ./whole { Whole }
+import ./whole { Overflow, Whole }
 
 pub data Stage<N: Whole> {
   moves: List<Move<N>>,
@@ -23,21 +23,28 @@ pub data Equation<N: Whole> { power: Power, terms: List<Term<N>> }
 
 pub data Term<N: Whole> { position: Size, coefficient: N, step: N }
 
-// A condition on the charges at one or two positions.
+// A condition on the charges at some positions. One with a range is about the range's mean.
 pub type Inequality =
-  | not_above_limit(Size)
-  | not_below_limit(Size)
-  | descending(Size, Size)
-  | total_not_negative(Size, Size)
+  | not_above_limit(position: Size)
+  | not_below_limit(start: Size, end: Size)
+  | not_above_previous(start: Size, end: Size)
+  | total_not_negative(first: Size, second: Size)
 
 // The inequality holds if this is zero or more.
 pub fn Inequality.slack<N: Whole>(self, charges: [N], limit: N) -> N {
   match self {
-    :not_above_limit(i) => limit.minus(charges[i])
-    :not_below_limit(i) => limit.plus(charges[i])
-    :descending(i, j) => charges[i].minus(charges[j])
-    :total_not_negative(i, j) => charges[i].plus(charges[j])
+    :not_above_limit(position) => limit.minus(charges[position])
+    :not_below_limit(start, end) => total(charges[start..end], charge => limit.plus(charge))
+    :not_above_previous(start, end) =>
+      total(charges[start..end], charge => charges[start - 1].minus(charge))
+    :total_not_negative(first, second) => charges[first].plus(charges[second])
   }
+}
+
+fn total<N: Whole>(charges: [N], slack: fn(N) -> N fails Overflow) -> N {
+  var so_far = N.exactly(0)
+  for charge in charges { so_far = so_far.plus(slack(charge)) }
+  so_far
 }
 
 // If the basis is in echelon form, each stage is the last to move some charge, and so has a bound
@@ -66,9 +73,15 @@ pub fn stages<N: Whole>(problem: Problem, basis: [Vector]) -> List<Stage<N>> {
 fn inequalities(problem: Problem) -> List<Inequality> {
   var all = List<Inequality>()
   for i, group in problem.groups {
-    all.push(:not_above_limit(i))
-    all.push(:not_below_limit(i))
-    if i > group.start { all.push(:descending(i - 1, i)) }
+    all.push(if i == group.start { :not_above_limit(i) } else { :not_above_previous(i, i + 1) })
+    all.push(:not_below_limit(i, i + 1))
+
+    // These follow from the others. But the linear sums often fix a group's total long before its
+    // charges, and then these cut off dead ends early.
+    if i + 1 < group.end {
+      all.push(:not_below_limit(i, group.end))
+      if i > group.start { all.push(:not_above_previous(i, group.end)) }
+    }
   }
 
   // Without this, the assignment's negative would start with a larger charge.

@@ -12,5 +12,5 @@ test "a charge that a linear sum fixes bounds the stage that fixes it" {
   problem = parse.read_problem("particle a\nparticle b\nsum charges: 3 a + b", 5)
   [stage] = stages<Int>(problem, lattice.kernel([problem.sums[0].coefficients], 2))
     else panic("one direction is left")
-  expect stage.bounds.has(Bound { inequality: :not_below_limit(1), slope: -3 })
+  expect stage.bounds.has(Bound { inequality: :not_below_limit(1, 2), slope: -3 })
 }

@@ -53,7 +53,11 @@ pub Int is Whole {
   fn plus(self, other: Int) -> Int { @checked_add(other) else fail Overflow {} }
   fn minus(self, other: Int) -> Int { @checked_sub(other) else fail Overflow {} }
   fn times(self, other: Int) -> Int { @checked_mul(other) else fail Overflow {} }
-  fn over(self, divisor: Int) -> Int { @floor_div(divisor) }
+
+  // The search mostly divides by 1, and a division is slow.
+  fn over(self, divisor: Int) -> Int {
+    if divisor < 2 { self } else { @floor_div(divisor) }
+  }
 }
 
 pub i128 is Whole {
