@@ -1,5 +1,6 @@
 // Searches the freedom that the linear sums leave, depth first, by the stages of a plan.
 import big { Integer }
+import parallel
 import ./cubic { Cubic }
 import ./lattice { Vector }
 import ./plan { Equation, Stage }
@@ -10,6 +11,8 @@ import ./whole { Overflow, Whole }
 // Returns the standard assignments within the limit that are in the basis's lattice and cancel the
 // sums of squares and cubes. It uses the narrowest integers that don't overflow.
 pub fn assignments(problem: Problem, basis: [Vector]) -> List<List<Int>> {
+  require not basis.is_empty()
+
   search_in<Int>(problem, basis) catch Overflow(_) {
     search_in<i128>(problem, basis) catch Overflow(_) {
       search_in<Integer>(problem, basis) catch Overflow(_) { panic("big integers don't overflow") }
@@ -17,10 +20,29 @@ pub fn assignments(problem: Problem, basis: [Vector]) -> List<List<Int>> {
   }
 }
 
+// The first stage's range is shared among the cores in this many pieces, which differ a lot in
+// cost.
+const pieces = 256
+
 fn search_in<N: Whole>(problem: Problem, basis: [Vector]) -> List<List<Int>> {
-  var walk = Walk<N> { charges: List.filled(problem.width(), N.exactly(0)), found: [] }
-  walk.descend(problem, plan.stages<N>(problem, basis))
-  walk.found
+  stages = plan.stages<N>(problem, basis)
+  origin = Walk<N> { charges: List.filled(problem.width(), N.exactly(0)), found: [] }
+  (low, high) = origin.multiples(problem, stages)
+  length = high.minus(low).over(N.exactly(pieces)).plus(N.exactly(1))
+
+  parallel.fold(
+    pieces,
+    pieces,
+    List<List<Int>>(),
+    (edit found, piece) => {
+      start = low.plus(length.times(N.exactly(piece)))
+      end = start.plus(length).minus(N.exactly(1))
+      var walk = copy origin
+      walk.try_multiples(problem, stages, start, if high.is_below(end) { high } else { end })
+      found.append(walk.found)
+    },
+    (edit found, take more) => found.append(more),
+  )
 }
 
 // `charges` is the total of the multiples that have been chosen so far.
@@ -28,10 +50,14 @@ type Walk<N: Whole> { charges: List<N>, found: List<List<Int>> }
 
 // Tries every way to finish the remaining stages, and leaves the charges as they were.
 fn Walk.descend(edit self, problem: Problem, stages: [Stage<N>]) {
-  stage = stages.first() else return @record(problem)
-  (low, high) = @multiples(stage, N.exactly(problem.limit), is_last: stages.size == 1)
-  if high.is_below(low) { return }
+  if stages.is_empty() { return @record(problem) }
+  (low, high) = @multiples(problem, stages)
+  if not high.is_below(low) { @try_multiples(problem, stages, low, high) }
+}
 
+// Descends from each of the next stage's multiples from `low` to `high` that meets its equations.
+fn Walk.try_multiples(edit self, problem: Problem, stages: [Stage<N>], low: N, high: N) {
+  stage = stages[0]
   polynomial = @polynomial_to_solve(stage)
   var next = copy low, applied = N.exactly(0)
   while polynomial.first_root(next, high) is some(multiple) {
@@ -44,16 +70,17 @@ fn Walk.descend(edit self, problem: Problem, stages: [Stage<N>]) {
   @shift(stage, N.exactly(0).minus(applied))
 }
 
-// Returns the least and the greatest multiple that are worth trying.
-fn Walk.multiples(self, stage: Stage<N>, limit: N, is_last: Bool) -> (N, N) {
+// Returns the least and the greatest multiple that are worth trying at the next stage.
+fn Walk.multiples(self, problem: Problem, stages: [Stage<N>]) -> (N, N) {
   // How far the multiple may go below zero, and above it.
   var down: N? = none, up: N? = none
-  if is_last and @charges.all(charge => charge.signum() == 0) {
+  if stages.size == 1 and @charges.all(charge => charge.signum() == 0) {
     // Anything further would be a common factor.
     (down, up) = (N.exactly(1), N.exactly(1))
   }
 
-  for bound in stage.bounds {
+  limit = N.exactly(problem.limit)
+  for bound in stages[0].bounds {
     slack = bound.inequality.slack(@charges, limit)
     if bound.slope.signum() > 0 {
       tighten(edit down, slack.over(bound.slope))
