@@ -1,6 +1,8 @@
 // Finds the integer roots of a polynomial of degree three or less, with no floating point.
 import ./whole { Whole, sign_of }
 
+part proofs/cubic
+
 // Each field is the coefficient of that power of the unknown. Any of them may be zero.
 pub data Cubic<N: Whole> { constant: N, linear: N, square: N, cube: N }
 
@@ -13,6 +15,10 @@ pub fn zero<N: Whole>() -> Cubic<N> {
 
 pub spec fn Cubic.value_at(self, x: Int) -> Int {
   @constant.worth() + @linear.worth() * x + @square.worth() * x * x + @cube.worth() * x * x * x
+}
+
+pub spec fn Cubic.has_no_root(self, start: Int, end: Int) -> Bool {
+  every x in start..end { @value_at(x) != 0 }
 }
 
 pub fn Cubic.is_zero(self) -> Bool {
@@ -46,8 +52,19 @@ pub fn Cubic.add_cube(edit self, weight: N, base: N, step: N) {
 
 // Returns the least integer root from `low` to `high`, if there is one.
 pub fn Cubic.first_root(self, low: N, high: N) -> N? {
+  claim if succeeds {
+    match result {
+      some(root) => low.worth() <= root.worth() <= high.worth()
+        and @value_at(root.worth()) == 0
+        and @has_no_root(low.worth(), root.worth())
+      none => @has_no_root(low.worth(), high.worth() + 1)
+    }
+  }
+
   var x = copy low
   while not high.is_below(x) {
+    invariant low.worth() <= x.worth() and @has_no_root(low.worth(), x.worth())
+
     if @is_root(x) { return x }
     is_short = high.minus(x).is_below(N.exactly(short_range))
     x = if is_short { x.plus(N.exactly(1)) } else { @next_candidate(x, high) }
@@ -66,20 +83,31 @@ pub fn Cubic.is_root(self, x: N) -> Bool {
 // can. By the Budan-Fourier theorem, the count of sign changes never rises, and it drops at every
 // root.
 fn Cubic.next_candidate(self, low: N, high: N) -> N {
+  proved require low.worth() < high.worth(), @value_at(low.worth()) != 0
+  claim if succeeds {
+    low.worth() < result.worth() and @has_no_root(low.worth(), result.worth())
+  }
+
   changes = @sign_changes(low)
+  proof budan_fourier(self, low.worth(), high.worth())
   if @sign_changes(high) == changes { return high.plus(N.exactly(1)) }
 
   var same = copy low, dropped = copy high
   while N.exactly(1).is_below(dropped.minus(same)) {
+    invariant low.worth() <= same.worth() < dropped.worth() and @changes_at(same.worth()) == changes
+
     middle = same.plus(dropped).over(N.exactly(2))
     if @sign_changes(middle) == changes { same = middle } else { dropped = middle }
   }
 
+  proof budan_fourier(self, low.worth(), same.worth())
   dropped
 }
 
 // Counts the changes of sign along the polynomial and its three derivatives at x.
 fn Cubic.sign_changes(self, x: N) -> Int {
+  claim if succeeds { result == @changes_at(x.worth()) }
+
   // Horner's rule, repeated, gives the Taylor coefficients at x, which have the same signs.
   lead = @cube.times(x)
   first = lead.plus(@square)
@@ -94,6 +122,8 @@ type Sign = Int where -1 <= it <= 1
 
 // Zeros are passed over.
 fn count_changes(a: Sign, b: Sign, c: Sign, d: Sign) -> Int {
+  claim result == changes_along(a, b, c, d)
+
   up_to_b = if b == 0 { a } else { b }
   up_to_c = if c == 0 { up_to_b } else { c }
   Int(a * b < 0) + Int(up_to_b * c < 0) + Int(up_to_c * d < 0)
