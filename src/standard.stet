@@ -1,10 +1,78 @@
 // Among assignments that differ only by a common factor or by swaps, just one is in standard form.
 import ./problem { Problem }
 
-// Returns true if the charges have no common factor, don't rise within any group, and aren't
-// before their negatives in dictionary order.
+part proofs/standard
+
+// Two assignments are equivalent if a common factor, which may be negative or a fraction, and swaps
+// within groups turn one into the other.
+pub spec fn are_equivalent(problem: Problem, a: [Int], b: [Int]) -> Bool {
+  any p: Int {
+    any q: Int { is_ratio(p, q) and match_when_scaled(problem, a, p, b, q) }
+  }
+}
+
+// The ratio of any two nonzero charges can be written as such a q / p.
+spec fn is_ratio(p: Int, q: Int) -> Bool { p > 0 and q != 0 and q >= -Int.max_value() }
+
+spec fn match_when_scaled(problem: Problem, a: [Int], p: Int, b: [Int], q: Int) -> Bool {
+  a.size == problem.width() and b.size == problem.width() and every group in problem.groups {
+    is_permutation(scaled(a[group.start..group.end], p), scaled(b[group.start..group.end], q))
+  }
+}
+
+spec fn scaled(charges: [Int], factor: Int) -> [Int] { charges.map(charge => factor * charge) }
+
+// No two different standard assignments are equivalent.
+pub proof fn is_unique(problem: Problem, a: [Int], b: [Int]) {
+  require has_standard_form(problem, a), has_standard_form(problem, b)
+  claim if are_equivalent(problem, a, b) { a == b }
+
+  prove every p: Int {
+    every q: Int {
+      if is_ratio(p, q) and match_when_scaled(problem, a, p, b, q) { a == b }
+    }
+  } by {
+    equal_if_matched(problem, a, p, b, q)
+  }
+}
+
+// The charges don't rise within any group, aren't before their negatives in dictionary order, and
+// have no common factor. The last of those rules out all zeros.
+pub spec fn has_standard_form(problem: Problem, charges: [Int]) -> Bool {
+  charges.size == problem.width()
+    and descends(problem, charges)
+    and not is_before_negative(problem, charges)
+    and are_coprime(charges)
+}
+
+spec fn descends(problem: Problem, charges: [Int]) -> Bool {
+  require charges.size == problem.width()
+
+  every i, group in problem.groups { i == group.start or charges[i - 1] >= charges[i] }
+}
+
+spec fn is_before_negative(problem: Problem, charges: [Int]) -> Bool {
+  require charges.size == problem.width()
+
+  any i in 0..charges.size {
+    charges[i] < -charges[mirror(problem, i)]
+      and every j in 0..i { charges[j] == -charges[mirror(problem, j)] }
+  }
+}
+
+spec fn are_coprime(charges: [Int]) -> Bool {
+  every factor: Int {
+    if factor > 1 { not divides_all(factor, charges) }
+  }
+}
+
+spec fn divides_all(factor: Int, charges: [Int]) -> Bool {
+  factor > 0 and every charge in charges { charge % factor == 0 }
+}
+
 pub fn is_standard(problem: Problem, charges: [Int]) -> Bool {
   require charges.size == problem.width(), every charge in charges { charge > Int.min_value() }
+  claim result == has_standard_form(problem, charges)
 
   is_descending(problem, charges)
     and beats_negative(problem, charges)
@@ -13,6 +81,7 @@ pub fn is_standard(problem: Problem, charges: [Int]) -> Bool {
 
 fn is_descending(problem: Problem, charges: [Int]) -> Bool {
   require charges.size == problem.width()
+  claim result == descends(problem, charges)
 
   every i, group in problem.groups { i == group.start or charges[i - 1] >= charges[i] }
 }
@@ -20,8 +89,11 @@ fn is_descending(problem: Problem, charges: [Int]) -> Bool {
 // A tie counts, since the assignment is then its own negative.
 fn beats_negative(problem: Problem, charges: [Int]) -> Bool {
   require charges.size == problem.width(), every charge in charges { charge > Int.min_value() }
+  claim result == not is_before_negative(problem, charges)
 
   for i, charge in charges {
+    invariant every j in 0..i { charges[j] == -charges[mirror(problem, j)] }
+
     rival = -charges[mirror(problem, i)]
     if charge != rival { return charge > rival }
   }
@@ -40,8 +112,25 @@ fn mirror(problem: Problem, position: Int) -> Int {
 // This is 0 if all the charges are.
 fn common_factor(charges: [Int]) -> Int {
   require every charge in charges { charge > Int.min_value() }
+  claim (result == 1) == are_coprime(charges)
 
   var factor = 0
-  for charge in charges { factor = factor.gcd(charge) }
+  for i, charge in charges {
+    invariant factor >= 0
+    invariant if factor == 0 {
+      every j in 0..i { charges[j] == 0 }
+    } else {
+      divides_all(factor, charges[..i])
+    }
+
+    invariant every d: Int {
+      if divides_all(d, charges) { factor % d == 0 }
+    }
+
+    proof divisors_divide(charges[..i], factor, factor.gcd(charge))
+    factor = factor.gcd(charge)
+  }
+
+  prove divides_all(if factor == 0 { 2 } else { factor }, charges)
   factor
 }
