@@ -5,29 +5,54 @@ import ./standard
 
 // An assignment. Entries are ordered by their fields: `size`, which is the largest magnitude of a
 // charge, then the total of the magnitudes, and then the charges themselves.
-pub data Entry { size: Int, total: i128, charges: List<Int> }
+pub type Entry { pub readonly size: Int, total: i128, pub readonly charges: List<Int> }
+  claim @size == largest(@charges), @total == @charges.sum(magnitude)
 
 pub Entry is Ordered
 
-// What has to be true of an assignment in the catalog.
-pub spec fn is_answer(problem: Problem, charges: [Int]) -> Bool {
+spec fn magnitude(charge: Int) -> Int { max(charge, -charge) }
+
+spec fn largest(charges: [Int]) -> Int {
+  last = charges.last() else return 0
+  max(largest(charges[..charges.size - 1]), magnitude(last))
+}
+
+// Every entry answers the problem, the smallest come first, and no two are equivalent.
+pub spec fn is_sound(problem: Problem, entries: [Entry]) -> Bool {
+  every entry in entries { is_answer(problem, entry.charges) } and every j, later in entries {
+    every i in 0..j {
+      largest(entries[i].charges) <= largest(later.charges)
+        and not standard.are_equivalent(problem, entries[i].charges, later.charges)
+    }
+  }
+}
+
+spec fn is_answer(problem: Problem, charges: [Int]) -> Bool {
   charges.size == problem.width()
     and every charge in charges { -problem.limit <= charge <= problem.limit }
     and every sum in problem.sums { cancel.is_zero(sum, charges) }
-    and standard.is_standard(problem, charges)
+    and standard.has_standard_form(problem, charges)
 }
 
 // Panics if an assignment is wrong or repeated, as that's a bug in the search.
 pub fn compile(problem: Problem, take found: List<List<Int>>) -> List<Entry> {
-  claim every entry in result { is_answer(problem, entry.charges) }
+  claim is_sound(problem, result), result.size == old found.size
 
   var entries = List<Entry>()
-  for charges in take found { entries.push(checked_entry(problem, charges)) }
+  for i, charges in take found {
+    invariant entries.size == i and every entry in entries { is_answer(problem, entry.charges) }
+
+    entries.push(checked_entry(problem, charges))
+  }
+
+  spec unsorted = entries
   entries.sort()
-  if any i in 1..entries.size { entries[i - 1] == entries[i] } {
+  proof permutation_all(entries, unsorted, entry => is_answer(problem, entry.charges))
+  if not every i in 1..entries.size { entries[i - 1] < entries[i] } {
     panic("the search found an assignment twice")
   }
 
+  proof sound_if_rising(problem, entries)
   entries
 }
 
@@ -51,4 +76,28 @@ fn passes(problem: Problem, charges: [Int]) -> Bool {
     and charges.all(charge => -problem.limit <= charge <= problem.limit)
     and problem.sums.all(sum => cancel.cancels(sum, charges))
     and standard.is_standard(problem, charges)
+}
+
+proof fn sound_if_rising(problem: Problem, entries: [Entry]) {
+  require every entry in entries { is_answer(problem, entry.charges) }
+  require every i in 1..entries.size { entries[i - 1] < entries[i] }
+  claim is_sound(problem, entries)
+
+  prove every j, later in entries {
+    every i in 0..j {
+      largest(entries[i].charges) <= largest(later.charges)
+        and not standard.are_equivalent(problem, entries[i].charges, later.charges)
+    }
+  } by {
+    rises_between(entries, i, j)
+    standard.is_unique(problem, entries[i].charges, later.charges)
+  }
+}
+
+proof fn rises_between(entries: [Entry], first: Int, last: Int) {
+  require 0 <= first < last < entries.size,
+    every i in 1..entries.size { entries[i - 1] < entries[i] }
+  claim entries[first] < entries[last]
+
+  if first + 1 < last { rises_between(entries, first, last - 1) }
 }

@@ -9,9 +9,7 @@ pub type Outcome =
   | searched(List<Entry>)  // All that there is within the limit, which may be nothing.
 
 pub fn solve(problem: Problem) -> Outcome {
-  claim if result is :searched(entries) {
-    every entry in entries { catalog.is_answer(problem, entry.charges) }
-  }
+  claim if result is :searched(entries) { catalog.is_sound(problem, entries) }
 
   rows = problem.sums.filter(sum => sum.power == :charges).map(sum => sum.coefficients)
   basis = lattice.kernel(rows, problem.width())
