@@ -117,3 +117,28 @@ test "each solution is a relative of exactly one listed assignment" (seed: u32) 
   expect question.catalog(10.pow(9)) == listed
   expect question.catalog(3 * 10.pow(18)) == listed
 }
+
+// The determinant, by expansion along the first row.
+fn determinant(rows: [List<Int>]) -> Int {
+  first = rows.first() else return 1
+  var total = 0
+  for column, entry in first {
+    minor = rows[1..].map(row => row[..column] + row[column + 1..])
+    total += (-1).pow(column) * entry * determinant(minor)
+  }
+
+  total
+}
+
+test "everything is ruled out just if the linear sums are independent" (seed: u32) {
+  var rng = random.new(seed)
+  width = 1 + rng.below(4)
+  rows = List.filled_by(width, _ => List.filled_by(width, _ => rng.below(5) - 2))
+
+  // The squares leave every catalog empty, which mustn't be put down to the linear sums.
+  squares = Condition { exponent: 2, weights: List.filled(width, 1) }
+  conditions = rows.map(weights => Condition { exponent: 1, weights }) + [squares]
+  question = Question { multiplicities: List.filled(width, 1), conditions, limit: 1 }
+  outcome = solve.solve(parse.read_problem(question.written(1)))
+  expect outcome == if determinant(rows) == 0 { :searched([]) } else { :ruled_out }
+}
