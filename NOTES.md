@@ -20,3 +20,13 @@
 
 ## Other rules
 - Giving every particle the charge 0 isn't counted as an assignment.
+- Of equivalent assignments, the one that's printed has no common factor, has interchangeable charges
+  in descending order, and has the overall sign that puts it later in dictionary order.
+- Assignments of one size are ordered by the total of their magnitudes, and then in dictionary order.
+- Columns follow the file's order, except that a particle moves up beside the earlier ones that it's
+  interchangeable with.
+- Assignments with zero charges or opposite pairs are listed like any others.
+- A name is a letter of any alphabet, and then letters, digits, `_` or `'`. Case matters. A sum may
+  name a particle once, and only below the line that lists it.
+- A sum with no terms also covers particles that are listed below it.
+- Each number in a file has to be below 2^63. What's computed from them has no limit.

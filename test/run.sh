@@ -27,7 +27,7 @@ printf 'particle a\nparticle b\nsum cubes: a - 2 b\n' | "$PROGRAM" - --limit 300
 expect_line "No assignments with charges from -3000000 to 3000000. Larger charges weren't searched."
 
 # The counts in "An anomaly-free atlas" (Allanach, Davighi and Melville, 2019), with and without
-# right-handed neutrinos. The atlas has one more, as it counts the assignment of all zeros.
+# right-handed neutrinos, quoted from memory. The atlas also counts the assignment of all zeros.
 "$PROGRAM" "$examples/three-families.txt" --limit 4 > out
 expect_line '24,551 assignments with charges from -4 to 4:'
 grep -v '^particle N' "$examples/three-families.txt" | "$PROGRAM" - --limit 5 > out
