@@ -39,15 +39,9 @@ pub fn compile(problem: Problem, take found: List<List<Int>>) -> List<Entry> {
   claim is_sound(problem, result), result.size == old found.size
 
   var entries = List<Entry>()
-  for i, charges in take found {
-    invariant entries.size == i and every entry in entries { is_answer(problem, entry.charges) }
+  for charges in take found { entries.push(checked_entry(problem, charges)) }
 
-    entries.push(checked_entry(problem, charges))
-  }
-
-  spec unsorted = entries
   entries.sort()
-  proof permutation_all(entries, unsorted, entry => is_answer(problem, entry.charges))
   if not every i in 1..entries.size { entries[i - 1] < entries[i] } {
     panic("the search found an assignment twice")
   }

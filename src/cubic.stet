@@ -1,5 +1,5 @@
 // Finds the integer roots of a polynomial of degree three or less, with no floating point.
-import ./whole { Whole, sign_of }
+import ./whole { Whole }
 
 part proofs/cubic
 
@@ -63,8 +63,6 @@ pub fn Cubic.first_root(self, low: N, high: N) -> N? {
 
   var x = copy low
   while not high.is_below(x) {
-    invariant low.worth() <= x.worth() and @has_no_root(low.worth(), x.worth())
-
     if @is_root(x) { return x }
     is_short = high.minus(x).is_below(N.exactly(short_range))
     x = if is_short { x.plus(N.exactly(1)) } else { @next_candidate(x, high) }

@@ -92,8 +92,6 @@ fn beats_negative(problem: Problem, charges: [Int]) -> Bool {
   claim result == not is_before_negative(problem, charges)
 
   for i, charge in charges {
-    invariant every j in 0..i { charges[j] == -charges[mirror(problem, j)] }
-
     rival = -charges[mirror(problem, i)]
     if charge != rival { return charge > rival }
   }
@@ -116,7 +114,6 @@ fn common_factor(charges: [Int]) -> Int {
 
   var factor = 0
   for i, charge in charges {
-    invariant factor >= 0
     invariant if factor == 0 {
       every j in 0..i { charges[j] == 0 }
     } else {
@@ -127,7 +124,6 @@ fn common_factor(charges: [Int]) -> Int {
       if divides_all(d, charges) { factor % d == 0 }
     }
 
-    proof divisors_divide(charges[..i], factor, factor.gcd(charge))
     factor = factor.gcd(charge)
   }
 

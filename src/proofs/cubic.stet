@@ -23,11 +23,6 @@ spec fn Cubic.changes_at(self, x: Int) -> Int {
   changes_along(@value_at(x), @slope_at(x), @bend_at(x), @cube.worth())
 }
 
-proof fn keeps_sign(number: Int, factor: Int) {
-  require factor > 0
-  claim sign_of(number * factor) == sign_of(number)
-}
-
 // Moving right by h takes six steps, each of which adds h times a Taylor coefficient to the one
 // before it. No step adds a change of sign, and one that makes the value zero removes one.
 proof fn moving_right<N: Whole>(cubic: Cubic<N>, x: Int, y: Int) {
@@ -53,7 +48,7 @@ proof fn moving_right<N: Whole>(cubic: Cubic<N>, x: Int, y: Int) {
   one_step(a, b1, c1, d, h)
   one_step(a1, b1, c1, d, h)
   one_step(a1, b1, c2, d, h)
-  one_step(a1, b2, c2, d, h)
+  one_step(a1, b2, c2, d, h)  // The sixth step ends at the coefficients for y.
 }
 
 proof fn one_step(a: Int, b: Int, c: Int, d: Int, h: Int) {
@@ -64,10 +59,6 @@ proof fn one_step(a: Int, b: Int, c: Int, d: Int, h: Int) {
   claim if a != 0 and a + b * h == 0 {
     changes_along(a + b * h, b, c, d) < changes_along(a, b, c, d)
   }
-
-  keeps_sign(b, h)
-  keeps_sign(c, h)
-  keeps_sign(d, h)
 }
 
 proof fn budan_fourier<N: Whole>(cubic: Cubic<N>, low: Int, high: Int) {

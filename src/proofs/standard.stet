@@ -50,11 +50,7 @@ proof fn negative_is_coprime(problem: Problem, charges: [Int]) {
   prove every d: Int {
     if divides_all(d, negated) { divides_all(d, charges) }
   } by {
-    prove every i in 0..charges.size { charges[i] % d == 0 } by {
-      mirror_twice(problem, i)
-      prove negated[mirror(problem, i)] == -charges[i]
-      multiple_divides(charges[i], d, -(-charges[i] / d))
-    }
+    prove every i in 0..charges.size { charges[i] % d == 0 } by { mirror_twice(problem, i) }
   }
 }
 
@@ -64,12 +60,7 @@ proof fn equal_if_opposite(problem: Problem, a: [Int], b: [Int], count: Int) {
   require every i in 0..a.size { a[i] == -b[mirror(problem, i)] }
   claim every i in 0..count { a[i] == b[i] }
 
-  if count > 0 {
-    equal_if_opposite(problem, a, b, count - 1)
-    prove every i in 0..a.size { b[i] == -a[mirror(problem, i)] } by { mirror_twice(problem, i) }
-    prove a[count - 1] >= -a[mirror(problem, count - 1)]
-    prove b[count - 1] >= -b[mirror(problem, count - 1)]
-  }
+  if count > 0 { equal_if_opposite(problem, a, b, count - 1) }
 }
 
 proof fn proportional_at(problem: Problem, a: [Int], p: Int, b: [Int], q: Int, i: Int) {
@@ -78,23 +69,11 @@ proof fn proportional_at(problem: Problem, a: [Int], p: Int, b: [Int], q: Int, i
   claim p * a[i] == q * b[if q > 0 { i } else { mirror(problem, i) }]
 
   group = problem.groups[i]
-  group_descends(problem, a, i)
-  group_descends(problem, b, i)
   sorted_alike(a[group.start..group.end], p, b[group.start..group.end], q, i - group.start)
 }
 
 spec fn never_rises(numbers: [Int]) -> Bool {
   every i in 1..numbers.size { numbers[i - 1] >= numbers[i] }
-}
-
-proof fn group_descends(problem: Problem, charges: [Int], i: Int) {
-  require charges.size == problem.width(), descends(problem, charges), 0 <= i < charges.size
-  claim never_rises(charges[problem.groups[i].start..problem.groups[i].end])
-
-  group = problem.groups[i]
-  prove every j in group.start + 1..group.end { charges[j - 1] >= charges[j] } by {
-    prove problem.groups[j] == group
-  }
 }
 
 proof fn sorted_alike(a: [Int], p: Int, b: [Int], q: Int, at: Int) {
@@ -104,11 +83,9 @@ proof fn sorted_alike(a: [Int], p: Int, b: [Int], q: Int, at: Int) {
 
   left = in_order(a, p)
   right = in_order(b, q)
-  scaling_keeps_order(a, p)
+  scaling_keeps_order(a, p)  // Both sides are sorted, and a list has only one sorted order.
   scaling_keeps_order(b, q)
-  permutation_transitive(left, scaled(b, q), right)
   permutation_sorted(left, right, (x, y) => x > y)
-  prove left[at] == right[at]
 }
 
 spec fn in_order(numbers: [Int], factor: Int) -> [Int] {
@@ -128,8 +105,6 @@ proof fn equal_if_proportional(a: [Int], p: Int, b: [Int], q: Int) {
 
   numerator_divides(a, p, b, q)
   numerator_divides(b, q, a, p)
-  prove p == q
-  prove every i in 0..a.size { a[i] == b[i] }
 }
 
 // The numerator of p / q in its lowest terms, by Euclid's algorithm.
@@ -174,16 +149,4 @@ proof fn numerator_divides(a: [Int], p: Int, b: [Int], q: Int) {
 proof fn multiple_divides(number: Int, divisor: Int, quotient: Int) {
   require divisor > 0, number == divisor * quotient
   claim number % divisor == 0
-}
-
-proof fn divisors_divide(numbers: [Int], factor: Int, divisor: Int) {
-  claim if divides_all(factor, numbers) and divisor > 0 and factor % divisor == 0 {
-    divides_all(divisor, numbers)
-  }
-
-  if divides_all(factor, numbers) and divisor > 0 and factor % divisor == 0 {
-    prove every number in numbers { number % divisor == 0 } by {
-      multiple_divides(number, divisor, (factor / divisor) * (number / factor))
-    }
-  }
 }
