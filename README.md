@@ -32,8 +32,8 @@ limit 6                             # search charges from -6 to 6
 particle Q multiplicity 6 copies 3  # three charges, Q.1 to Q.3, each shared by six states
 particle e                          # multiplicity and copies are 1 unless they're given
 sum cubes                           # 6 (Q.1³ + Q.2³ + Q.3³) + e³ = 0
-sum charges: Q + 2 e                # 6 (Q.1 + Q.2 + Q.3) + 2 e = 0
-sum squares: 1/6 Q - e              # Q.1² + Q.2² + Q.3² - e² = 0
+sum charges: Q + 6 e                # 6 (Q.1 + Q.2 + Q.3) + 6 e = 0
+sum squares: 3/7 Q - e              # 3/7 × 6 (Q.1² + Q.2² + Q.3²) - e² = 0
 ```
 
 A sum is over all the particles unless it lists its terms, whose weights may be fractions. **Each
