@@ -1,88 +1,200 @@
-// Compares the solver with a slow model that tries every assignment and every relabeling. The model
-// is written from the spec, and calls none of the program's code.
-import random
+// Compares what the program prints for a problem file with a slow model that tries every assignment
+// and every relabeling. The model is written from the spec, and calls none of the program's code.
+import random { Rng }
 import ./parse
+import ./report
 import ./solve
 
-type Condition { exponent: Int, weights: List<Int> }
-type Question { multiplicities: List<Int>, conditions: List<Condition>, limit: Int }
+type Species { multiplicity: Int = 1, copies: Int = 1 }
+type Fraction { top: Int, bottom: Int = 1 }
 
-// Particles are drawn from a few kinds, so that they're often interchangeable.
-fn drawn_question(seed: Int) -> Question {
-  var rng = random.new(seed)
-  kinds = List.filled_by(2 + rng.below(4), _ => rng.below(4))
-  multiplicity_of = List.filled_by(4, _ => 1 + rng.below(2))
-  conditions = List.filled_by(rng.below(4), _ => {
-    weight_of = List.filled_by(4, _ => rng.below(6) - 2)
-    Condition { exponent: 1 + rng.below(3), weights: kinds.map(kind => weight_of[kind]) }
+// There's a weight for each species, or none for a sum that lists no terms.
+type Condition { exponent: Int, weights: List<Fraction>? }
+
+type Question { species: List<Species>, conditions: List<Condition> = [], limit: Int }
+
+fn Condition.weight(self, species: Int) -> Fraction {
+  if @weights is some(weights) { weights[species] } else { Fraction { top: 1 } }
+}
+
+// The species that each unknown charge belongs to.
+fn Question.owners(self) -> List<Int> {
+  var owners = List<Int>()
+  for i, species in @species { owners.grow_by(species.copies, i) }
+  owners
+}
+
+// Draws a question about `width` charges. Its species come in a few kinds, so that they're often
+// interchangeable, even if one's weight is written as 1/2 and another's as 2/4.
+fn drawn_question(edit rng: Rng, width: Int, condition_count: Int, limit: Int) -> Question {
+  multiplicity_of = List.filled_by(4, _ => 1 + rng.below(3))
+  var question = Question { species: [], limit }, kinds = List<Int>(), left = width
+  while left > 0 {
+    kind = rng.below(4)
+    copies = if rng.below(2) == 0 { 1 } else { 1 + rng.below(min(left, 4)) }
+    question.species.push(Species { multiplicity: multiplicity_of[kind], copies })
+    kinds.push(kind)
+    left -= copies
+  }
+
+  for _ in 0..condition_count {
+    weight_of =
+      List.filled_by(4, _ => Fraction { top: rng.below(6) - 2, bottom: max(1, rng.below(4)) })
+    weights = kinds.map(kind => weight_of[kind].unreduced(1 + rng.below(2)))
+    question.conditions.push(Condition {
+      exponent: 1 + rng.below(3),
+      weights: if rng.below(4) == 0 { none } else { weights },
+    })
+  }
+
+  question
+}
+
+fn Fraction.unreduced(self, factor: Int) -> Fraction {
+  Fraction { top: @top * factor, bottom: @bottom * factor }
+}
+
+// Adds a sum that some drawn charges cancel, since drawn sums seldom have large solutions.
+fn Question.plant_solution(edit self, edit rng: Rng) {
+  exponent = 1 + rng.below(3)
+  var totals = List.filled(@species.size, 0)
+  for owner in @owners() {
+    charge = rng.below(2 * @limit + 1) - @limit
+    totals[owner] += @species[owner].multiplicity * charge.pow(exponent)
+  }
+
+  var weights = List.filled_by(totals.size, _ => Fraction { top: 1 + rng.below(3) }), rest = 0
+  for i in 1..totals.size { rest += weights[i].top * totals[i] }
+  if totals[0] != 0 and rest != 0 {
+    weights[0] = Fraction { top: -rest * totals[0].sign(), bottom: totals[0].abs() }
+  }
+
+  @conditions.push(Condition { exponent, weights })
+}
+
+// Scaling the multiplicities and the weights changes no answer, but a large scale makes the solver
+// use wider integers.
+fn Question.scaled(self, scale: Int) -> Question {
+  var scaled = copy self
+  for edit species in scaled.species { species.multiplicity *= scale }
+  for edit condition in scaled.conditions {
+    if edit condition.weights is some(weights) {
+      for edit weight in weights { weight.top *= scale }
+    }
+  }
+
+  scaled
+}
+
+// Writes the problem file, in one of the many ways that mean the same.
+fn Question.written(self, edit rng: Rng) -> Text {
+  var lines = List<Text>()
+  for i, species in @species {
+    var options = List<Text>()
+    for (word, count) in [("multiplicity", species.multiplicity), ("copies", species.copies)] {
+      if count > 1 or rng.below(2) == 0 { options.push(" {word} {count}") }
+    }
+
+    rng.shuffle(edit options)
+    lines.push("particle p{i}" + options.join(""))
+  }
+
+  for condition in @conditions {
+    heading = "sum " + ["charges", "squares", "cubes"][condition.exponent - 1]
+    if condition.weights is some(weights) {
+      lines.push("{heading}: {written_terms(weights, edit rng)}")
+    } else {
+      lines.insert(rng.below(lines.size + 1), heading)
+    }
+  }
+
+  lines.insert(rng.below(lines.size + 1), "limit {@limit}")
+  lines.join("\n")
+}
+
+fn written_terms(weights: [Fraction], edit rng: Rng) -> Text {
+  var terms = List<Text>()
+  for i, weight in weights {
+    is_brief = rng.below(2) == 0
+    if is_brief and weight.top == 0 and not terms.is_empty() { continue }
+    number = match (weight.top.abs(), weight.bottom) {
+      (1, 1) if is_brief => ""
+      (top, 1) => "{top}"
+      (top, bottom) => "{top}/{bottom}"
+    }
+
+    sign = if weight.top < 0 { "-" } else { "+" }
+    terms.push("{sign} {number} p{i}")
+  }
+
+  rng.shuffle(edit terms)
+  terms.join(" ").trim_prefix("+")
+}
+
+// What each charge's power is multiplied by, once the sum is multiplied by all its denominators.
+fn Question.factors(self, condition: Condition) -> List<Int> {
+  var product = 1
+  for i in 0..@species.size { product *= condition.weight(i).bottom }
+  @owners().map(owner => {
+    weight = condition.weight(owner)
+    product / weight.bottom * weight.top * @species[owner].multiplicity
   })
-
-  limit = 1 + rng.below([24, 6, 3, 2][kinds.size - 2])
-  Question { multiplicities: kinds.map(kind => multiplicity_of[kind]), conditions, limit }
 }
 
-// Scaling the weights changes no answer, but a large scale makes the solver use wider integers.
-fn Question.written(self, scale: Int) -> Text {
-  var text = "limit {@limit}"
-  for i, count in @multiplicities { text += "\nparticle p{i} multiplicity {count * scale}" }
-  for condition in @conditions {
-    text += "\nsum " + ["charges", "squares", "cubes"][condition.exponent - 1] + ":"
-    for i, weight in condition.weights {
-      sign = if weight < 0 { "-" } else { "+" }
-      text += " {sign} {weight.abs() * scale} p{i}"
-    }
-  }
-
-  text
+fn adds_to_zero(factors: [Int], exponent: Int, charges: [Int]) -> Bool {
+  var total = 0
+  for i, charge in charges { total += factors[i] * charge.pow(exponent) }
+  total == 0
 }
 
-fn Question.is_met(self, charges: [Int]) -> Bool {
-  for condition in @conditions {
-    var total = 0
-    for i, charge in charges {
-      total += @multiplicities[i] * condition.weights[i] * charge.pow(condition.exponent)
-    }
-
-    if total != 0 { return false }
-  }
-
-  charges.any(charge => charge != 0)
-}
-
-fn Question.can_swap(self, i: Int, j: Int) -> Bool {
-  @multiplicities[i] == @multiplicities[j]
-    and @conditions.all(condition => condition.weights[i] == condition.weights[j])
-}
-
+// Counts through all the assignments within the limit, in dictionary order.
 fn Question.every_solution(self) -> List<List<Int>> {
-  choices = 2 * @limit + 1
-  var solutions = List<List<Int>>()
-  for code in 0..choices.pow(@multiplicities.size) {
-    charges = List.filled_by(@multiplicities.size, i => code / choices.pow(i) % choices - @limit)
-    if @is_met(charges) { solutions.push(charges) }
+  sums = @conditions.map(condition => (@factors(condition), condition.exponent))
+  var charges = List.filled(@owners().size, -@limit), solutions = List<List<Int>>()
+  loop {
+    is_met = sums.all(((factors, exponent)) => adds_to_zero(factors, exponent, charges))
+    if is_met and charges.any(charge => charge != 0) { solutions.push(charges) }
+
+    next = charges.find_last_where(charge => charge < @limit) else return solutions
+    charges[next] += 1
+    for later in next + 1..charges.size { charges[later] = -@limit }
+  }
+}
+
+fn Question.are_alike(self, a: Int, b: Int) -> Bool {
+  @species[a].multiplicity == @species[b].multiplicity and @conditions.all(condition => {
+    (first, second) = (condition.weight(a), condition.weight(b))
+    first.top * second.bottom == second.top * first.bottom
+  })
+}
+
+// The pairs of charges that may trade places.
+fn Question.swaps(self) -> List<(Int, Int)> {
+  owners = @owners()
+  var swaps = List<(Int, Int)>()
+  for i in 0..owners.size {
+    for j in 0..i {
+      if @are_alike(owners[i], owners[j]) { swaps.push((i, j)) }
+    }
   }
 
-  solutions.sorted()
+  swaps
 }
 
 // All that swaps and whole factors make of an assignment, within the limit.
-fn Question.relatives(self, charges: List<Int>) -> List<List<Int>> {
+fn relatives(charges: [Int], swaps: [(Int, Int)], limit: Int) -> List<List<Int>> {
   var seen = Set<List<Int>>(), pending = List<List<Int>>()
-  for factor in -@limit..=@limit {
-    scaled = charges.map(charge => charge * factor)
-    if factor != 0 and largest(scaled) <= @limit { pending.push(scaled) }
+  for factor in 1..=limit / largest(charges) {
+    for sign in [1, -1] { pending.push(charges.map(charge => charge * factor * sign)) }
   }
 
   while pending.pop() is some(next) {
     if seen.has(next) { continue }
     seen.add(next)
-    for i in 0..next.size {
-      for j in 0..i {
-        if not @can_swap(i, j) { continue }
-        var swapped = copy next
-        swapped.swap(i, j)
-        pending.push(swapped)
-      }
+    for (i, j) in swaps {
+      var swapped = copy next
+      swapped.swap(i, j)
+      pending.push(swapped)
     }
   }
 
@@ -91,31 +203,82 @@ fn Question.relatives(self, charges: List<Int>) -> List<List<Int>> {
 
 fn largest(charges: [Int]) -> Int { charges.map(charge => charge.abs()).max() else 0 }
 
-// The solver's catalog, with each particle's charge back where the question has it.
-fn Question.catalog(self, scale: Int) -> List<List<Int>> {
-  problem = parse.read_problem(@written(scale))
-  :searched(entries) = solve.solve(problem) else {
-    linear = Question { ..self, conditions: @conditions.filter(each => each.exponent == 1) }
-    expect linear.conditions.size >= @multiplicities.size and linear.every_solution().is_empty()
-    return []
+fn Question.names(self) -> List<Text> {
+  var names = List<Text>()
+  for i, species in @species {
+    for number in 1..=species.copies {
+      names.push(if species.copies == 1 { "p{i}" } else { "p{i}.{number}" })
+    }
   }
 
-  columns =
-    List.filled_by(@multiplicities.size, i => problem.names.find("p{i}") else panic("it's listed"))
-  entries.map(entry => columns.map(column => entry.charges[column]))
+  names
 }
 
-test "each solution is a relative of exactly one listed assignment" (seed: u32) {
-  set_time_limit(120s)
-  question = drawn_question(seed)
-  listed = question.catalog(1)
-  expect listed.flat_map(charges => question.relatives(charges)).sorted()
-    == question.every_solution()
+// The printed catalog, with each charge back where the question has it.
+fn Question.catalog(self, edit rng: Rng, scale: Int = 1) -> List<List<Int>> {
+  problem = parse.read_problem(@scaled(scale).written(edit rng))
+  var lines = List<Text>()
+  report.write(problem, solve.solve(problem), line => lines.push(line))
 
-  sizes = listed.map(largest)
-  expect sizes.is_sorted() and sizes.all(size => 1 <= size <= question.limit)
-  expect question.catalog(10.pow(9)) == listed
-  expect question.catalog(3 * 10.pow(18)) == listed
+  if lines[0].starts_with("No assignments of any size") {
+    linear = Question { ..self, conditions: @conditions.filter(each => each.exponent == 1) }
+    expect linear.conditions.size >= @owners().size and linear.every_solution().is_empty()
+  }
+
+  if lines.size == 1 { return [] }
+  headings = lines[1].words().list()
+  rows = lines[2..].map(line => line.words().map(word => word.to_int() else panic("it's a number")))
+  expect lines[0].starts_with("{rows.size.with_commas()} assignment")
+  expect rows.all(row => row.size == headings.size and row[0] == largest(row[1..]))
+  expect rows.map(row => (row[0], row[1..].sum(charge => charge.abs()), row)).is_sorted()
+
+  columns = @names().map(name => headings.find(name) else panic("each charge has a column"))
+  expect headings.size == columns.size + 1
+  rows.map(row => columns.map(column => row[column]))
+}
+
+// Each solution has to be a relative of exactly one listed assignment.
+fn Question.expect_matches(self, listed: [List<Int>]) {
+  expect listed.all(charges => 1 <= largest(charges) <= @limit)
+  swaps = @swaps()
+  expect listed.flat_map(charges => relatives(charges, swaps, @limit)).sorted() == @every_solution()
+}
+
+test "small problems match the model, in integers of every width" (seed: u32) {
+  set_time_limit(120s)
+  var rng = random.new(seed)
+  width = 1 + rng.below(5)
+  (condition_count, limit) = (rng.below(4), 1 + rng.below([99, 24, 6, 3, 2][width - 1]))
+  question = drawn_question(edit rng, width, condition_count, limit)
+  listed = question.catalog(edit rng)
+  question.expect_matches(listed)
+  expect question.catalog(edit rng, 10.pow(9)) == listed
+  expect question.catalog(edit rng, Int.max_value() / 6) == listed
+}
+
+test "problems with six to nine charges match the model" (seed: u32) {
+  set_time_limit(120s)
+  var rng = random.new(seed)
+  (width, limit) = [(6, 3), (7, 2), (8, 1), (9, 1)][rng.below(4)]
+  condition_count = 1 + rng.below(3)
+  var question = drawn_question(edit rng, width, condition_count, limit)
+  question.plant_solution(edit rng)
+  question.expect_matches(question.catalog(edit rng))
+}
+
+// From a limit of 16 roots are found by bisection, and from 256 a core's piece has several values.
+test "problems with large limits match the model" (seed: u32) {
+  set_time_limit(120s)
+  var rng = random.new(seed)
+  (width, limit) = if rng.below(2) == 0 {
+    (2, 200 + rng.below(201))
+  } else {
+    (3, 16 + rng.below(25))
+  }
+
+  var question = drawn_question(edit rng, width, 0, limit)
+  question.plant_solution(edit rng)
+  question.expect_matches(question.catalog(edit rng))
 }
 
 // The determinant, by expansion along the first row.
@@ -136,9 +299,9 @@ test "everything is ruled out just if the linear sums are independent" (seed: u3
   rows = List.filled_by(width, _ => List.filled_by(width, _ => rng.below(5) - 2))
 
   // The squares leave every catalog empty, which mustn't be put down to the linear sums.
-  squares = Condition { exponent: 2, weights: List.filled(width, 1) }
-  conditions = rows.map(weights => Condition { exponent: 1, weights }) + [squares]
-  question = Question { multiplicities: List.filled(width, 1), conditions, limit: 1 }
-  outcome = solve.solve(parse.read_problem(question.written(1)))
+  linear = rows.map(row => Condition { exponent: 1, weights: row.map(top => Fraction { top }) })
+  conditions = linear + [Condition { exponent: 2, weights: none }]
+  question = Question { species: List.filled(width, Species {}), conditions, limit: 1 }
+  outcome = solve.solve(parse.read_problem(question.written(edit rng)))
   expect outcome == if determinant(rows) == 0 { :searched([]) } else { :ruled_out }
 }
