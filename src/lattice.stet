@@ -1,7 +1,25 @@
 // Solves linear conditions over the integers. Their solutions form a lattice.
 import big { Integer }
+import ./span { Point, covers, have_width, moved, product, spans, values }
+
+part proofs/lattice
 
 pub type Vector = List<Integer>
+
+pub spec fn solves(rows: [Vector], point: [Int]) -> Bool {
+  every row in rows { product(row, point) == 0 }
+}
+
+// The vectors are solutions, and every integer solution is an integer combination of them.
+pub spec fn generates(vectors: [Vector], rows: [Vector], width: Int) -> Bool {
+  have_width(vectors, width)
+    and every vector in vectors { solves(rows, values(vector)) }
+    and every point: Point {
+      if point.entries.size == width and solves(rows, point.entries) {
+        spans(vectors, point.entries)
+      }
+    }
+}
 
 // Returns a basis for the integer vectors whose dot product with every row is zero. Each of those
 // is an integer combination of the basis in just one way, so a search never meets a fraction.
@@ -10,33 +28,60 @@ pub type Vector = List<Integer>
 // vector before it. So fixing the vectors' multiples in order settles the entries in order.
 pub fn kernel(rows: [Vector], width: Size) -> List<Vector> {
   require every row in rows { row.size == width }
+  claim generates(result, rows, width)
 
-  var basis = List.filled_by(width, i => List.filled_by(width, j => Integer.from_int(Int(i == j))))
-  for row in rows {
+  var basis = unit_vectors(width)
+  proof units_generate(basis, width)
+  for done, row in rows {
+    invariant generates(basis, rows[..done], width)
+
+    spec wide = basis
     basis = restricted(basis, row)
+    spec narrow = basis
     shorten(edit basis)
+    proof one_more_row(rows, done, wide, narrow, basis)
   }
 
   basis
 }
 
+fn unit_vectors(width: Size) -> List<Vector> {
+  claim are_units(result, width)
+
+  List.filled_by(width, i => List.filled_by(width, j => Integer.from_int(Int(i == j))))
+}
+
 // Returns a basis for the part of the lattice that meets one more condition.
 fn restricted(take basis: List<Vector>, row: Vector) -> List<Vector> {
+  proved require have_width(basis, row.size)
+  claim is_restriction(result, old basis, row)
+
   // `spare` and `kept` together span the vectors seen so far, and only `spare` misses the
   // condition. Going from the last vector to the first keeps the echelon form.
   var kept = List<Vector>(), spare: Vector? = none
+  proof span.covers_itself(basis, row.size)
   while basis.pop() is some(last) {
+    invariant span_alike(together(basis, spare, kept), old basis, row.size)
+    invariant only_spare_misses(spare, kept, row)
+
+    spec before = together(basis + [last], spare, kept)
     var vector = last
     if dot(row, vector).is_zero() {
       kept.push(vector)
+      proof rearranged(together(basis, spare, kept), before, old basis, row.size)
     } else if edit spare is some(other) {
+      spec pair = [vector, other]
       cancel(edit vector, edit other, row)
+      spec new_pair = [vector, other]
       kept.push(vector)
+      proof exchanged(together(basis, spare, kept), new_pair, before, pair, old basis, row.size)
     } else {
       spare = vector
+      proof rearranged(together(basis, spare, kept), before, old basis, row.size)
     }
   }
 
+  proof spare_is_not_needed(spare, kept, old basis, row)
   kept.reverse()
   kept
 }
@@ -44,10 +89,33 @@ fn restricted(take basis: List<Vector>, row: Vector) -> List<Vector> {
 // Runs Euclid's algorithm on two vectors' dot products with the row, until the first one's is zero.
 // No step changes the lattice that they span.
 fn cancel(edit vector: Vector, edit other: Vector, row: Vector) {
+  proved require vector.size == row.size, other.size == row.size
+  claim span_alike([vector, other], [old vector, old other], row.size)
+  claim product(row, values(vector)) == 0, product(row, values(other)) != 0
+
+  proof span.covers_itself([vector, other], row.size)
   loop {
+    invariant vector.size == row.size, other.size == row.size
+    invariant span_alike([vector, other], [old vector, old other], row.size)
+
+    spec before = vector
     division = dot(row, vector).div_rem_truncated(dot(row, other))
       else panic("the other vector misses the condition")
     subtract(edit vector, division.quotient, other)
+    proof {
+      span.product_of_moved(row, values(before), -division.quotient.value(), values(other))
+      sheared(
+        [vector, other],
+        [before, other],
+        0,
+        -division.quotient.value(),
+        1,
+        [old vector, old other],
+        row.size,
+      )
+      rearranged([other, vector], [vector, other], [old vector, old other], row.size)
+    }
+
     if division.remainder.is_zero() { return }
     swap(edit vector, edit other)
   }
@@ -56,24 +124,56 @@ fn cancel(edit vector: Vector, edit other: Vector, row: Vector) {
 // Reduces each vector by the later ones, as in Hermite's normal form. Without this, the entries
 // could gain digits exponentially from one condition to the next.
 fn shorten(edit basis: List<Vector>) {
+  spec width = width_of(old basis)
+  proved require have_width(basis, width)
+  claim span_alike(basis, old basis, width)
+
+  proof span.covers_itself(basis, width)
   for later in 1..basis.size {
+    invariant span_alike(basis, old basis, width)
+
     lead =
       basis[later].find_where(entry => not entry.is_zero()) else panic("a basis has no zero vector")
     for earlier in 0..later {
+      invariant span_alike(basis, old basis, width)
+
+      spec before = basis
       division = basis[earlier][lead].div_rem_truncated(basis[later][lead])
         else panic("a leading entry isn't zero")
       subtract(edit basis[earlier], division.quotient, basis[later])
+      proof sheared(basis, before, earlier, -division.quotient.value(), later, old basis, width)
     }
   }
 }
 
 fn subtract(edit vector: Vector, multiple: Integer, other: Vector) {
+  proved require vector.size == other.size
+  claim vector.size == other.size,
+    values(vector) == moved(values(old vector), -multiple.value(), values(other))
+
   if multiple.is_zero() { return }
-  for i, entry in other { vector[i] = vector[i].sub(multiple.mul(entry)) }
+  for i, entry in other {
+    invariant vector.size == other.size
+    invariant every j in 0..i {
+      vector[j].value() == (old vector)[j].value() - multiple.value() * other[j].value()
+    }
+
+    invariant every j in i..vector.size { vector[j] == (old vector)[j] }
+
+    vector[i] = vector[i].sub(multiple.mul(entry))
+  }
 }
 
 fn dot(row: Vector, vector: Vector) -> Integer {
+  proved require vector.size == row.size
+  claim result.value() == product(row, values(vector))
+
   var total = Integer.from_int(0)
-  for i, entry in vector { total = total.add(entry.mul(row[i])) }
+  for i, entry in vector {
+    invariant total.value() == span.partial_product(row, values(vector), i)
+
+    total = total.add(entry.mul(row[i]))
+  }
+
   total
 }
