@@ -21,19 +21,36 @@ pub spec fn generates(vectors: [Vector], rows: [Vector], width: Int) -> Bool {
     }
 }
 
+// No vector is zero, and each one's first nonzero entry is further right than those before it.
+pub spec fn is_echelon(vectors: [Vector]) -> Bool {
+  every j, later in vectors {
+    first_nonzero(later) < later.size
+      and every i in 0..j { first_nonzero(vectors[i]) < first_nonzero(later) }
+  }
+}
+
+// This is the vector's size if it's zero.
+spec fn first_nonzero(vector: Vector) -> Int {
+  opaque
+
+  claim 0 <= result <= vector.size, every i in 0..result { vector[i].value() == 0 }
+  claim result == vector.size or vector[result].value() != 0
+
+  vector.find_where(entry => entry.value() != 0) else vector.size
+}
+
 // Returns a basis for the integer vectors whose dot product with every row is zero. Each of those
 // is an integer combination of the basis in just one way, so a search never meets a fraction.
 //
-// The basis is in echelon form: each vector's first nonzero entry is further right than that of the
-// vector before it. So fixing the vectors' multiples in order settles the entries in order.
+// The basis is in echelon form, so fixing its multiples in order settles the entries in order.
 pub fn kernel(rows: [Vector], width: Size) -> List<Vector> {
   require every row in rows { row.size == width }
-  claim generates(result, rows, width)
+  claim generates(result, rows, width), is_echelon(result)
 
   var basis = unit_vectors(width)
   proof units_generate(basis, width)
   for done, row in rows {
-    invariant generates(basis, rows[..done], width)
+    invariant generates(basis, rows[..done], width), is_echelon(basis)
 
     spec wide = basis
     basis = restricted(basis, row)
@@ -53,8 +70,8 @@ fn unit_vectors(width: Size) -> List<Vector> {
 
 // Returns a basis for the part of the lattice that meets one more condition.
 fn restricted(take basis: List<Vector>, row: Vector) -> List<Vector> {
-  proved require have_width(basis, row.size)
-  claim is_restriction(result, old basis, row)
+  proved require have_width(basis, row.size), is_echelon(basis)
+  claim is_restriction(result, old basis, row), is_echelon(result)
 
   // `spare` and `kept` together span the vectors seen so far, and only `spare` misses the
   // condition. Going from the last vector to the first keeps the echelon form.
@@ -63,6 +80,9 @@ fn restricted(take basis: List<Vector>, row: Vector) -> List<Vector> {
   while basis.pop() is some(last) {
     invariant span_alike(together(basis, spare, kept), old basis, row.size)
     invariant only_spare_misses(spare, kept, row)
+    invariant is_echelon(basis), is_echelon_in_reverse(kept)
+    invariant every later in kept { all_start_before(basis, later) }
+    invariant if spare is some(later) { all_start_before(basis, later) }
 
     spec before = together(basis + [last], spare, kept)
     var vector = last
@@ -89,14 +109,23 @@ fn restricted(take basis: List<Vector>, row: Vector) -> List<Vector> {
 // Runs Euclid's algorithm on two vectors' dot products with the row, until the first one's is zero.
 // No step changes the lattice that they span.
 fn cancel(edit vector: Vector, edit other: Vector, row: Vector) {
-  proved require vector.size == row.size, other.size == row.size
+  spec lead = first_nonzero(old vector)
+  proved require vector.size == row.size, other.size == row.size, lead < first_nonzero(other)
+  proved require product(row, values(other)) != 0
   claim span_alike([vector, other], [old vector, old other], row.size)
   claim product(row, values(vector)) == 0, product(row, values(other)) != 0
+  claim first_nonzero(vector) == lead, first_nonzero(other) >= lead
 
   proof span.covers_itself([vector, other], row.size)
   loop {
     invariant vector.size == row.size, other.size == row.size
     invariant span_alike([vector, other], [old vector, old other], row.size)
+    invariant every i in 0..lead { vector[i].value() == 0 and other[i].value() == 0 }
+
+    // A step can only change this determinant's sign, so `vector` ends with a nonzero lead.
+    invariant vector[lead].value() * product(row, values(other))
+        - other[lead].value() * product(row, values(vector))
+      != 0
 
     spec before = vector
     division = dot(row, vector).div_rem_truncated(dot(row, other))
@@ -125,23 +154,24 @@ fn cancel(edit vector: Vector, edit other: Vector, row: Vector) {
 // could gain digits exponentially from one condition to the next.
 fn shorten(edit basis: List<Vector>) {
   spec width = width_of(old basis)
-  proved require have_width(basis, width)
-  claim span_alike(basis, old basis, width)
+  proved require have_width(basis, width), is_echelon(basis)
+  claim span_alike(basis, old basis, width), is_echelon(basis)
 
   proof span.covers_itself(basis, width)
   for later in 1..basis.size {
-    invariant span_alike(basis, old basis, width)
+    invariant span_alike(basis, old basis, width), start_alike(basis, old basis)
 
     lead =
       basis[later].find_where(entry => not entry.is_zero()) else panic("a basis has no zero vector")
     for earlier in 0..later {
-      invariant span_alike(basis, old basis, width)
+      invariant span_alike(basis, old basis, width), start_alike(basis, old basis)
 
       spec before = basis
       division = basis[earlier][lead].div_rem_truncated(basis[later][lead])
         else panic("a leading entry isn't zero")
       subtract(edit basis[earlier], division.quotient, basis[later])
       proof sheared(basis, before, earlier, -division.quotient.value(), later, old basis, width)
+      proof keeps_start(basis[earlier], before[earlier], -division.quotient.value(), before[later])
     }
   }
 }

@@ -18,7 +18,7 @@ spec fn are_units(vectors: [Vector], width: Int) -> Bool {
 
 proof fn units_generate(units: [Vector], width: Int) {
   require are_units(units, width)
-  claim generates(units, [], width)
+  claim generates(units, [], width), is_echelon(units)
 
   prove every point: Point {
     if point.entries.size == width { spans(units, point.entries) }
@@ -198,4 +198,27 @@ proof fn one_more_row(
     prove solves(rows[..done], point.entries)
     span.spans_if_covered(short, narrow, point.entries)
   }
+}
+
+spec fn is_echelon_in_reverse(vectors: [Vector]) -> Bool {
+  every j, vector in vectors {
+    first_nonzero(vector) < vector.size
+      and every i in 0..j { first_nonzero(vector) < first_nonzero(vectors[i]) }
+  }
+}
+
+spec fn all_start_before(vectors: [Vector], later: Vector) -> Bool {
+  every vector in vectors { first_nonzero(vector) < first_nonzero(later) }
+}
+
+spec fn start_alike(a: [Vector], b: [Vector]) -> Bool {
+  a.size == b.size and every i in 0..a.size { first_nonzero(a[i]) == first_nonzero(b[i]) }
+}
+
+proof fn keeps_start(after: Vector, before: Vector, multiple: Int, later: Vector) {
+  require before.size == later.size, first_nonzero(before) < first_nonzero(later)
+  require values(after) == moved(values(before), multiple, values(later))
+  claim first_nonzero(after) == first_nonzero(before)
+
+  prove every i in 0..first_nonzero(before) + 1 { values(after)[i] == values(before)[i] }
 }
