@@ -4,7 +4,7 @@ import big { Integer }
 import ./problem { Power, Sum }
 import ./whole { Overflow, Whole }
 
-spec fn raised(charge: Int, power: Power) -> Int {
+pub spec fn raised(charge: Int, power: Power) -> Int {
   match power {
     :charges => charge
     :squares => charge * charge

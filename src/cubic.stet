@@ -1,4 +1,7 @@
 // Finds the integer roots of a polynomial of degree three or less, with no floating point.
+import ./cancel { raised }
+import ./problem { Power }
+import ./span { Multiple }
 import ./whole { Whole }
 
 part proofs/cubic
@@ -28,8 +31,19 @@ pub fn Cubic.is_zero(self) -> Bool {
     and @cube.signum() == 0
 }
 
+spec fn term_at<N: Whole>(weight: N, base: N, step: N, power: Power, x: Int) -> Int {
+  weight.worth() * raised(base.worth() + step.worth() * x, power)
+}
+
 // Adds weight * (base + step * x)^2.
 pub fn Cubic.add_square(edit self, weight: N, base: N, step: N) {
+  claim if succeeds {
+    every x: Multiple {
+      @value_at(x.value)
+        == (old self).value_at(x.value) + term_at(weight, base, step, :squares, x.value)
+    }
+  }
+
   @constant = @constant.plus(weight.times(base).times(base))
   if step.signum() == 0 { return }
 
@@ -40,6 +54,13 @@ pub fn Cubic.add_square(edit self, weight: N, base: N, step: N) {
 
 // Adds weight * (base + step * x)^3.
 pub fn Cubic.add_cube(edit self, weight: N, base: N, step: N) {
+  claim if succeeds {
+    every x: Multiple {
+      @value_at(x.value)
+        == (old self).value_at(x.value) + term_at(weight, base, step, :cubes, x.value)
+    }
+  }
+
   @constant = @constant.plus(weight.times(base).times(base).times(base))
   if step.signum() == 0 { return }
 

@@ -2,6 +2,7 @@
 // vector to the charges. Every other condition goes to the last stage that can affect it, where it
 // has just one unknown: an inequality then bounds the multiple, and a sum is a polynomial in it.
 import big { Integer }
+import ./cancel { raised }
 import ./lattice { Vector }
 import ./problem { Power, Problem, Sum }
 import ./whole { Overflow, Whole }
@@ -19,9 +20,24 @@ pub data Move<N: Whole> { position: Size, step: N }
 pub data Bound<N: Whole> { inequality: Inequality, slope: N }
 
 // A sum of squares or cubes, without its zero terms.
-pub data Equation<N: Whole> { power: Power, terms: List<Term<N>> }
+pub data Equation<N: Whole> { power: Power, terms: List<Term<N>> } where power != :charges
 
 pub data Term<N: Whole> { position: Size, coefficient: N, step: N }
+
+// The exact total of coefficient * (charge + step * multiple)^power.
+pub spec fn total_after<N: Whole>(
+  terms: [Term<N>],
+  power: Power,
+  charges: [Int],
+  multiple: Int,
+) -> Int {
+  terms.sum(
+    term => term.coefficient.worth()
+      * raised(charge_at(charges, term.position) + term.step.worth() * multiple, power)
+  )
+}
+
+spec fn charge_at(charges: [Int], position: Int) -> Int { charges.get(position) else 0 }
 
 // A condition on the charges at some positions. One with a range is about the range's mean.
 pub type Inequality =

@@ -3,10 +3,11 @@ import big { Integer }
 import parallel
 import ./cubic { Cubic }
 import ./lattice { Vector }
-import ./plan { Equation, Stage }
+import ./plan { Equation, Stage, total_after }
 import ./problem { Problem }
+import ./span { Multiple }
 import ./standard
-import ./whole { Overflow, Whole }
+import ./whole { Overflow, Whole, worths }
 
 // Returns the standard assignments within the limit that are in the basis's lattice and cancel the
 // sums of squares and cubes. It uses the narrowest integers that don't overflow.
@@ -114,8 +115,20 @@ fn Walk.meets_equations(self, stage: Stage<N>) -> Bool {
 
 // Expands the total of coefficient * (charge + step * x)^power in powers of x.
 fn Walk.polynomial(self, equation: Equation<N>) -> Cubic<N> {
+  claim if succeeds {
+    every x: Multiple {
+      result.value_at(x.value)
+        == total_after(equation.terms, equation.power, worths(@charges), x.value)
+    }
+  }
+
   var total = cubic.zero<N>()
-  for term in equation.terms {
+  for done, term in equation.terms {
+    invariant every x: Multiple {
+      total.value_at(x.value)
+        == total_after(equation.terms[..done], equation.power, worths(@charges), x.value)
+    }
+
     if equation.power == :cubes {
       total.add_cube(term.coefficient, @charges[term.position], term.step)
     } else {

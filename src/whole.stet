@@ -43,6 +43,14 @@ pub spec fn sign_of(number: Int) -> Int {
   if number < 0 { -1 } else if number == 0 { 0 } else { 1 }
 }
 
+pub spec fn worths<N: Whole>(numbers: [N]) -> [Int] {
+  opaque
+
+  claim result.size == numbers.size, every i in 0..numbers.size { result[i] == numbers[i].worth() }
+
+  numbers.map(number => number.worth())
+}
+
 pub Int is Whole {
   spec fn worth(self) -> Int { self }
   fn exactly(number: Int) -> Int { number }
