@@ -27,7 +27,8 @@ pub spec fn is_sound(problem: Problem, entries: [Entry]) -> Bool {
   }
 }
 
-spec fn is_answer(problem: Problem, charges: [Int]) -> Bool {
+// The charges are within the limit, cancel every sum, and are in standard form.
+pub spec fn is_answer(problem: Problem, charges: [Int]) -> Bool {
   charges.size == problem.width()
     and every charge in charges { -problem.limit <= charge <= problem.limit }
     and every sum in problem.sums { cancel.is_zero(sum, charges) }

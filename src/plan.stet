@@ -3,9 +3,13 @@
 // has just one unknown: an inequality then bounds the multiple, and a sum is a polynomial in it.
 import big { Integer }
 import ./cancel { raised }
+import ./catalog { is_answer }
 import ./lattice { Vector }
 import ./problem { Power, Problem, Sum }
-import ./whole { Overflow, Whole }
+import ./span { Point }
+import ./whole { Overflow, Whole, worths }
+
+part proofs/plan
 
 pub data Stage<N: Whole> {
   moves: List<Move<N>>,
@@ -47,7 +51,41 @@ pub type Inequality =
   | total_not_negative(first: Size, second: Size)
 
 // The inequality holds if this is zero or more.
+pub spec fn Inequality.exact_slack(self, charges: [Int], limit: Int) -> Int {
+  match self {
+    :not_above_limit(position) => limit - charge_at(charges, position)
+    :not_below_limit(start, end) => total_above(charges, start, end, -limit)
+    :not_above_previous(start, end) =>
+      -total_above(charges, start, end, charge_at(charges, start - 1))
+    :total_not_negative(first, second) => charge_at(charges, first) + charge_at(charges, second)
+  }
+}
+
+spec fn total_above(charges: [Int], start: Int, end: Int, level: Int) -> Int {
+  decreases end - start
+
+  if end <= start { return 0 }
+  total_above(charges, start, end - 1, level) + charge_at(charges, end - 1) - level
+}
+
+// Cutting off the charges that break the inequality loses no answer.
+spec fn Inequality.is_necessary(self, problem: Problem) -> Bool {
+  every answer: Point {
+    if is_answer(problem, answer.entries) { @exact_slack(answer.entries, problem.limit) >= 0 }
+  }
+}
+
+pub spec fn Stage.is_in_bounds(self, charges: [Int], multiple: Int, limit: Int) -> Bool {
+  every bound in @bounds {
+    bound.inequality.exact_slack(charges, limit) + multiple * bound.slope.worth() >= 0
+  }
+}
+
 pub fn Inequality.slack<N: Whole>(self, charges: [N], limit: N) -> N {
+  claim if succeeds {
+    result.worth() == @exact_slack(worths(charges), limit.worth())
+  }
+
   match self {
     :not_above_limit(position) => limit.minus(charges[position])
     :not_below_limit(start, end) => total(charges[start..end], charge => limit.plus(charge))
@@ -87,8 +125,12 @@ pub fn stages<N: Whole>(problem: Problem, basis: [Vector]) -> List<Stage<N>> {
 // These hold for every assignment that's within the limit and in standard form. They also hold when
 // all the charges are zero, as every sum does, so a condition that no stage affects can be dropped.
 fn inequalities(problem: Problem) -> List<Inequality> {
+  claim every inequality in result { inequality.is_necessary(problem) }
+
   var all = List<Inequality>()
   for i, group in problem.groups {
+    invariant every inequality in all { inequality.suits(problem) }
+
     all.push(if i == group.start { :not_above_limit(i) } else { :not_above_previous(i, i + 1) })
     all.push(:not_below_limit(i, i + 1))
 
@@ -102,6 +144,10 @@ fn inequalities(problem: Problem) -> List<Inequality> {
 
   // Without this, the assignment's negative would start with a larger charge.
   if problem.groups.first() is some(group) { all.push(:total_not_negative(0, group.end - 1)) }
+  prove every inequality in all { inequality.is_necessary(problem) } by {
+    necessary_if_suited(problem, inequality)
+  }
+
   all
 }
 

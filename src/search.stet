@@ -71,17 +71,47 @@ fn Walk.try_multiples(edit self, problem: Problem, stages: [Stage<N>], low: N, h
   @shift(stage, N.exactly(0).minus(applied))
 }
 
+// If a multiple is the only one that isn't zero, it's a common factor, so it has to be 1 or -1.
+spec fn is_worth_trying<N: Whole>(
+  stages: [Stage<N>],
+  charges: [Int],
+  multiple: Int,
+  limit: Int,
+) -> Bool {
+  stages.size > 0
+    and stages[0].is_in_bounds(charges, multiple, limit)
+    and if stages.size == 1 and span.is_origin(charges) { -1 <= multiple <= 1 }
+}
+
+spec fn reaches<N: Whole>(reach: N?, distance: Int) -> Bool {
+  if reach is some(known) { distance <= known.worth() }
+}
+
 // Returns the least and the greatest multiple that are worth trying at the next stage.
 fn Walk.multiples(self, problem: Problem, stages: [Stage<N>]) -> (N, N) {
+  spec charges = worths(@charges)
+  claim if succeeds {
+    every x: Multiple {
+      if is_worth_trying(stages, charges, x.value, problem.limit) {
+        result.0.worth() <= x.value <= result.1.worth()
+      }
+    }
+  }
+
   // How far the multiple may go below zero, and above it.
   var down: N? = none, up: N? = none
   if stages.size == 1 and @charges.all(charge => charge.signum() == 0) {
-    // Anything further would be a common factor.
     (down, up) = (N.exactly(1), N.exactly(1))
   }
 
   limit = N.exactly(problem.limit)
   for bound in stages[0].bounds {
+    invariant every x: Multiple {
+      if is_worth_trying(stages, charges, x.value, problem.limit) {
+        reaches(down, -x.value) and reaches(up, x.value)
+      }
+    }
+
     slack = bound.inequality.slack(@charges, limit)
     if bound.slope.signum() > 0 {
       tighten(edit down, slack.over(bound.slope))
