@@ -13,7 +13,7 @@ pub spec fn raised(charge: Int, power: Power) -> Int {
 }
 
 // The exact total of a sum's first `count` terms.
-spec fn total(sum: Sum, charges: [Int], count: Int) -> Int {
+pub spec fn total(sum: Sum, charges: [Int], count: Int) -> Int {
   require 0 <= count <= charges.size, charges.size == sum.coefficients.size
 
   range_list(0, count).sum(i => sum.coefficients[i].value() * raised(charges[i], sum.power))

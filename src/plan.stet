@@ -6,7 +6,7 @@ import ./cancel { raised }
 import ./catalog { is_answer }
 import ./lattice { Vector }
 import ./problem { Power, Problem, Sum }
-import ./span { Point }
+import ./span { Multiple, Point, have_width, moved, spans, values }
 import ./whole { Overflow, Whole, worths }
 
 part proofs/plan
@@ -70,6 +70,8 @@ spec fn total_above(charges: [Int], start: Int, end: Int, level: Int) -> Int {
 
 // Cutting off the charges that break the inequality loses no answer.
 spec fn Inequality.is_necessary(self, problem: Problem) -> Bool {
+  opaque
+
   every answer: Point {
     if is_answer(problem, answer.entries) { @exact_slack(answer.entries, problem.limit) >= 0 }
   }
@@ -101,24 +103,91 @@ fn total<N: Whole>(charges: [N], slack: fn(N) -> N fails Overflow) -> N {
   so_far
 }
 
+// A multiple for each stage, and the charges that they lead to.
+pub spec data Route { multiples: List<Int>, end: List<Int> }
+
+pub spec fn Route.rest(self) -> Route {
+  require @multiples.size > 0
+
+  Route { multiples: @multiples[1..], end: @end }
+}
+
+// Starting from these charges, the route gets past every stage's bounds and equations to its end.
+pub spec fn Route.is_open<N: Whole>(self, stages: [Stage<N>], charges: [Int], limit: Int) -> Bool {
+  opaque
+
+  decreases stages.size
+
+  if stages.size == 0 { return charges == @end }
+  multiple = @multiples.first() else return false
+  stage = stages[0]
+  next = shifted(charges, multiple, stage.moves)
+  stage.is_in_bounds(charges, multiple, limit)
+    and stage.is_solved(charges, multiple)
+    and stage.is_solved(next, 0)
+    and @rest().is_open(stages[1..], next, limit)
+}
+
+pub spec fn Stage.is_solved(self, charges: [Int], multiple: Int) -> Bool {
+  every equation in @equations {
+    total_after(equation.terms, equation.power, charges, multiple) == 0
+  }
+}
+
+pub spec fn shifted<N: Whole>(charges: [Int], multiple: Int, steps: [Move<N>]) -> [Int] {
+  opaque
+
+  claim result.size == charges.size
+  claim every i in 0..charges.size { result[i] == charges[i] + multiple * step_at(steps, i) }
+
+  range_list(0, charges.size).map(i => charges[i] + multiple * step_at(steps, i))
+}
+
+pub spec fn step_at<N: Whole>(steps: [Move<N>], position: Int) -> Int {
+  steps.sum(move => if move.position == position { move.step.worth() } else { 0 })
+}
+
+pub spec fn has_route<N: Whole>(stages: [Stage<N>], start: [Int], end: [Int], limit: Int) -> Bool {
+  any route: Route { route.end == end and route.is_open(stages, start, limit) }
+}
+
 // If the basis is in echelon form, each stage is the last to move some charge, and so has a bound
 // on either side.
 pub fn stages<N: Whole>(problem: Problem, basis: [Vector]) -> List<Stage<N>> {
+  proved require have_width(basis, problem.width())
+
+  // The stages lead from zero to every answer in the lattice.
+  claim if succeeds {
+    every answer: Point {
+      if is_answer(problem, answer.entries) and spans(basis, answer.entries) {
+        has_route(result, span.origin(problem.width()), answer.entries, problem.limit)
+      }
+    }
+  }
+
   var planned = basis.map(vector => Stage<N> { moves: moves<N>(vector), bounds: [], equations: [] })
   for inequality in inequalities(problem) {
+    invariant all_fit(planned, problem, basis)
+
     last = basis.find_last_where(vector => not slope(inequality, vector).is_zero()) else continue
-    planned[last].bounds.push(Bound {
-      inequality,
-      slope: N.narrowed(slope(inequality, basis[last])),
-    })
+    bound = Bound { inequality, slope: N.narrowed(slope(inequality, basis[last])) }
+    prove every later in last + 1..basis.size {
+      inequality.exact_slack(values(basis[later]), 0) == 0
+    }
+
+    prove bound.fits(problem, basis, last)
+    planned[last].bounds.push(bound)
   }
 
   for sum in problem.sums {
+    invariant all_fit(planned, problem, basis)
+
     if sum.power == :charges { continue }
     last = basis.find_last_where(vector => affects(vector, sum)) else continue
     planned[last].equations.push(equation<N>(sum, basis[last]))
   }
 
+  proof routes_from_origin(planned, problem, basis)
   planned
 }
 
@@ -152,16 +221,28 @@ fn inequalities(problem: Problem) -> List<Inequality> {
 }
 
 fn slope(inequality: Inequality, vector: Vector) -> Integer {
+  claim if succeeds { result.value() == inequality.exact_slack(values(vector), 0) }
+
+  prove worths(vector) == values(vector)
   inequality.slack(vector, Integer.from_int(0))
 }
 
 fn affects(vector: Vector, sum: Sum) -> Bool {
+  proved require vector.size == sum.coefficients.size
+  claim result == not leaves_alone(values(vector), sum)
+
   any i, step in vector { not step.is_zero() and not sum.coefficients[i].is_zero() }
 }
 
 fn moves<N: Whole>(vector: Vector) -> List<Move<N>> {
+  claim if succeeds { are_steps_of(result, vector) }
+
   var nonzero = List<Move<N>>()
   for position, step in vector {
+    invariant every i in 0..vector.size {
+      step_at(nonzero, i) == if i < position { vector[i].value() } else { 0 }
+    }
+
     if not step.is_zero() { nonzero.push(Move { position, step: N.narrowed(step) }) }
   }
 
@@ -169,8 +250,15 @@ fn moves<N: Whole>(vector: Vector) -> List<Move<N>> {
 }
 
 fn equation<N: Whole>(sum: Sum, vector: Vector) -> Equation<N> {
+  proved require vector.size == sum.coefficients.size
+  claim if succeeds {
+    result.power == sum.power and expands(result.terms, sum, vector, vector.size)
+  }
+
   var terms = List<Term<N>>()
   for position, coefficient in sum.coefficients {
+    invariant expands(terms, sum, vector, position)
+
     if coefficient.is_zero() { continue }
     step = N.narrowed(vector[position])
     terms.push(Term { position, coefficient: N.narrowed(coefficient), step })

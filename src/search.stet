@@ -13,6 +13,7 @@ import ./whole { Overflow, Whole, worths }
 // sums of squares and cubes. It uses the narrowest integers that don't overflow.
 pub fn assignments(problem: Problem, basis: [Vector]) -> List<List<Int>> {
   require not basis.is_empty()
+  proved require span.have_width(basis, problem.width())
 
   search_in<Int>(problem, basis) catch Overflow(_) {
     search_in<i128>(problem, basis) catch Overflow(_) {
@@ -26,6 +27,8 @@ pub fn assignments(problem: Problem, basis: [Vector]) -> List<List<Int>> {
 const pieces = 256
 
 fn search_in<N: Whole>(problem: Problem, basis: [Vector]) -> List<List<Int>> {
+  proved require span.have_width(basis, problem.width())
+
   stages = plan.stages<N>(problem, basis)
   origin = Walk<N> { charges: List.filled(problem.width(), N.exactly(0)), found: [] }
   (low, high) = origin.multiples(problem, stages)

@@ -19,6 +19,14 @@ pub spec fn is_origin(point: [Int]) -> Bool {
   every entry in point { entry == 0 }
 }
 
+pub spec fn origin(width: Size) -> [Int] {
+  opaque
+
+  claim result.size == width, is_origin(result)
+
+  range_list(0, width).map(_ => 0)
+}
+
 // point + multiple * direction
 pub spec fn moved(point: [Int], multiple: Int, direction: [Int]) -> [Int] {
   opaque

@@ -199,3 +199,20 @@ pub proof fn spans_without_first(row: Vector, vectors: [Vector], point: [Int]) {
     prove moved(point, 0, first) == point
   }
 }
+
+pub proof fn entry_of_spanned(vectors: [Vector], point: [Int], i: Int) {
+  require have_width(vectors, point.size), spans(vectors, point), 0 <= i < point.size
+  require every vector in vectors { values(vector)[i] == 0 }
+  decreases vectors.size
+  claim point[i] == 0
+
+  has_first_multiple(vectors, point)
+  if vectors.size > 0 {
+    first = values(vectors[0])
+    prove every multiple: Multiple {
+      if spans(vectors[1..], moved(point, -multiple.value, first)) { point[i] == 0 }
+    } by {
+      entry_of_spanned(vectors[1..], moved(point, -multiple.value, first), i)
+    }
+  }
+}
