@@ -104,7 +104,7 @@ fn total<N: Whole>(charges: [N], slack: fn(N) -> N fails Overflow) -> N {
 }
 
 // A multiple for each stage, and the charges that they lead to.
-pub spec data Route { multiples: List<Int>, end: List<Int> }
+pub spec data Route { multiples: List<Multiple>, end: List<Int> }
 
 pub spec fn Route.rest(self) -> Route {
   require @multiples.size > 0
@@ -119,7 +119,7 @@ pub spec fn Route.is_open<N: Whole>(self, stages: [Stage<N>], charges: [Int], li
   decreases stages.size
 
   if stages.size == 0 { return charges == @end }
-  multiple = @multiples.first() else return false
+  multiple = @multiples.first()?.value else return false
   stage = stages[0]
   next = shifted(charges, multiple, stage.moves)
   stage.is_in_bounds(charges, multiple, limit)

@@ -1,13 +1,20 @@
 // Searches the freedom that the linear sums leave, depth first, by the stages of a plan.
 import big { Integer }
 import parallel
+import ./catalog { is_answer }
 import ./cubic { Cubic }
 import ./lattice { Vector }
-import ./plan { Equation, Stage, total_after }
+import ./plan { Equation, Route, Stage, shifted, total_after }
 import ./problem { Problem }
 import ./span { Multiple }
 import ./standard
 import ./whole { Overflow, Whole, worths }
+
+part proofs/search
+
+pub spec fn lists(found: [List<Int>], charges: [Int]) -> Bool {
+  any each in found { each == charges }
+}
 
 // Returns the standard assignments within the limit that are in the basis's lattice and cancel the
 // sums of squares and cubes. It uses the narrowest integers that don't overflow.
@@ -52,8 +59,52 @@ fn search_in<N: Whole>(problem: Problem, basis: [Vector]) -> List<List<Int>> {
 // `charges` is the total of the multiples that have been chosen so far.
 type Walk<N: Whole> { charges: List<N>, found: List<List<Int>> }
 
+// The walk is back where it was, and has kept all that it had found.
+spec fn Walk.has_returned(self, before: Walk<N>) -> Bool {
+  worths(@charges) == worths(before.charges)
+    and every charges in before.found { @found.has(charges) }
+}
+
+spec fn leads_to_answer<N: Whole>(
+  route: Route,
+  problem: Problem,
+  stages: [Stage<N>],
+  start: [Int],
+) -> Bool {
+  opaque
+
+  route.is_open(stages, start, problem.limit) and is_answer(problem, route.end)
+}
+
+// Every answer that a first multiple from `low` to `high` leads to has been found.
+spec fn covers_range<N: Whole>(
+  found: [List<Int>],
+  problem: Problem,
+  stages: [Stage<N>],
+  start: [Int],
+  low: Int,
+  high: Int,
+) -> Bool {
+  every route: Route {
+    if leads_to_answer(route, problem, stages, start)
+        and route.multiples.size > 0
+        and low <= route.multiples[0].value <= high {
+      lists(found, route.end)
+    }
+  }
+}
+
 // Tries every way to finish the remaining stages, and leaves the charges as they were.
 fn Walk.descend(edit self, problem: Problem, stages: [Stage<N>]) {
+  spec start = worths(old @charges)
+  claim if succeeds { @has_returned(old self) }
+  claim if succeeds {
+    every route: Route {
+      if leads_to_answer(route, problem, stages, start) { lists(@found, route.end) }
+    }
+  }
+
+  proof first_steps(problem, stages, start)
   if stages.is_empty() { return @record(problem) }
   (low, high) = @multiples(problem, stages)
   if not high.is_below(low) { @try_multiples(problem, stages, low, high) }
@@ -61,11 +112,23 @@ fn Walk.descend(edit self, problem: Problem, stages: [Stage<N>]) {
 
 // Descends from each of the next stage's multiples from `low` to `high` that meets its equations.
 fn Walk.try_multiples(edit self, problem: Problem, stages: [Stage<N>], low: N, high: N) {
+  spec start = worths(old @charges)
+  claim if succeeds { @has_returned(old self) }
+  claim if succeeds {
+    covers_range(@found, problem, stages, start, low.worth(), high.worth())
+  }
+
   stage = stages[0]
   polynomial = @polynomial_to_solve(stage)
+  proof first_steps(problem, stages, start)
   var next = copy low, applied = N.exactly(0)
   while polynomial.first_root(next, high) is some(multiple) {
+    invariant worths(@charges) == shifted(start, applied.worth(), stage.moves)
+    invariant every charges in old @found { @found.has(charges) }
+    invariant covers_range(@found, problem, stages, start, low.worth(), next.worth() - 1)
+
     @shift(stage, multiple.minus(applied))
+    prove worths(@charges) == shifted(start, multiple.worth(), stage.moves)
     if stage.equations.size <= 1 or @meets_equations(stage) { @descend(problem, stages[1..]) }
     next = multiple.plus(N.exactly(1))
     applied = multiple
@@ -134,6 +197,12 @@ fn tighten<N: Whole>(edit reach: N?, take allowed: N) {
 // Returns the first of the stage's polynomials that isn't zero everywhere. If there's none, every
 // multiple is a root.
 fn Walk.polynomial_to_solve(self, stage: Stage<N>) -> Cubic<N> {
+  claim if succeeds {
+    every x: Multiple {
+      if stage.is_solved(worths(@charges), x.value) { result.value_at(x.value) == 0 }
+    }
+  }
+
   for equation in stage.equations {
     candidate = @polynomial(equation)
     if not candidate.is_zero() { return candidate }
@@ -143,6 +212,8 @@ fn Walk.polynomial_to_solve(self, stage: Stage<N>) -> Cubic<N> {
 }
 
 fn Walk.meets_equations(self, stage: Stage<N>) -> Bool {
+  claim if succeeds { result == stage.is_solved(worths(@charges), 0) }
+
   stage.equations.all(equation => @polynomial(equation).constant.signum() == 0)
 }
 
@@ -153,6 +224,10 @@ fn Walk.polynomial(self, equation: Equation<N>) -> Cubic<N> {
       result.value_at(x.value)
         == total_after(equation.terms, equation.power, worths(@charges), x.value)
     }
+  }
+
+  claim if succeeds {
+    result.constant.worth() == total_after(equation.terms, equation.power, worths(@charges), 0)
   }
 
   var total = cubic.zero<N>()
@@ -169,16 +244,31 @@ fn Walk.polynomial(self, equation: Equation<N>) -> Cubic<N> {
     }
   }
 
+  spec zero = Multiple { value: 0 }
+  prove total.value_at(zero.value) == total.constant.worth()
   total
 }
 
 fn Walk.shift(edit self, stage: Stage<N>, multiple: N) {
-  for move in stage.moves {
+  spec start = worths(old @charges)
+  claim if succeeds {
+    worths(@charges) == shifted(start, multiple.worth(), stage.moves)
+  }
+
+  for done, move in stage.moves {
+    invariant every i in 0..start.size {
+      @charges[i].worth() == start[i] + multiple.worth() * plan.step_at(stage.moves[..done], i)
+    }
+
     @charges[move.position] = @charges[move.position].plus(move.step.times(multiple))
   }
 }
 
 fn Walk.record(edit self, problem: Problem) {
+  claim @has_returned(old self)
+  claim if is_answer(problem, worths(@charges)) { lists(@found, worths(@charges)) }
+
   charges = @charges.map(charge => charge.as_int() else panic("a charge is within the limit"))
+  prove charges == worths(@charges)
   if standard.is_standard(problem, charges) { @found.push(charges) }
 }

@@ -168,7 +168,7 @@ proof fn one_stage_longer<N: Whole>(
       has_route(planned, start, end, limit)
     }
   } by {
-    route = Route { multiples: [multiple] + rest.multiples, end }
+    route = Route { multiples: [Multiple { value: multiple }] + rest.multiples, end }
     prove route.rest() == rest
     prove route.is_open(planned, start, limit) by { unfold route.is_open(planned, start, limit) }
   }

@@ -150,3 +150,24 @@ proof fn multiple_divides(number: Int, divisor: Int, quotient: Int) {
   require divisor > 0, number == divisor * quotient
   claim number % divisor == 0
 }
+
+pub proof fn only_units_divide(charges: [Int], limit: Int, factor: Int, quotients: [Int]) {
+  require are_coprime(charges),
+    limit <= Int.max_value(),
+    every charge in charges { -limit <= charge <= limit }
+  require quotients.size == charges.size,
+    every i in 0..charges.size { charges[i] == factor * quotients[i] }
+  claim -1 <= factor <= 1
+
+  divisor = max(factor, -factor)
+  if divisor > Int.max_value() {
+    prove every i in 0..charges.size { quotients[i] == 0 }
+    prove divides_all(2, charges)
+  } else if divisor > 1 {
+    prove every i in 0..charges.size { charges[i] % divisor == 0 } by {
+      multiple_divides(charges[i], divisor, if factor > 0 { quotients[i] } else { -quotients[i] })
+    }
+
+    prove divides_all(divisor, charges)
+  }
+}

@@ -1,0 +1,45 @@
+// Why the search follows every route that leads to an answer.
+part of search
+
+spec fn starts_well<N: Whole>(
+  route: Route,
+  problem: Problem,
+  stages: [Stage<N>],
+  start: [Int],
+) -> Bool {
+  if stages.size == 0 { return route.end == start and is_answer(problem, start) }
+  if route.multiples.size == 0 { return false }
+
+  multiple = route.multiples[0].value
+  next = shifted(start, multiple, stages[0].moves)
+  is_worth_trying(stages, start, multiple, problem.limit)
+    and stages[0].is_solved(start, multiple)
+    and stages[0].is_solved(next, 0)
+    and leads_to_answer(route.rest(), problem, stages[1..], next)
+}
+
+proof fn first_steps<N: Whole>(problem: Problem, stages: [Stage<N>], start: [Int]) {
+  claim every route: Route {
+    if leads_to_answer(route, problem, stages, start) { starts_well(route, problem, stages, start) }
+  } by {
+    first_step(route, problem, stages, start)
+  }
+}
+
+proof fn first_step<N: Whole>(route: Route, problem: Problem, stages: [Stage<N>], start: [Int]) {
+  require leads_to_answer(route, problem, stages, start)
+  claim starts_well(route, problem, stages, start)
+
+  unfold leads_to_answer(route, problem, stages, start)
+  unfold route.is_open(stages, start, problem.limit)
+  if stages.size > 0 {
+    multiple = route.multiples[0].value
+    next = shifted(start, multiple, stages[0].moves)
+    unfold leads_to_answer(route.rest(), problem, stages[1..], next)
+    if stages.size == 1 and span.is_origin(start) {
+      unfold route.rest().is_open(stages[1..], next, problem.limit)
+      steps = range_list(0, start.size).map(i => plan.step_at(stages[0].moves, i))
+      standard.only_units_divide(route.end, problem.limit, multiple, steps)
+    }
+  }
+}
