@@ -1,6 +1,7 @@
 // Checks what the search found, and puts it in order.
 import ./cancel
 import ./problem { Problem }
+import ./span { Point }
 import ./standard
 
 // An assignment. Entries are ordered by their fields: `size`, which is the largest magnitude of a
@@ -27,6 +28,16 @@ pub spec fn is_sound(problem: Problem, entries: [Entry]) -> Bool {
   }
 }
 
+pub spec fn lists(entries: [Entry], charges: [Int]) -> Bool {
+  any entry in entries { entry.charges == charges }
+}
+
+pub spec fn has_every_answer(problem: Problem, entries: [Entry]) -> Bool {
+  every answer: Point {
+    if is_answer(problem, answer.entries) { lists(entries, answer.entries) }
+  }
+}
+
 // The charges are within the limit, cancel every sum, and are in standard form.
 pub spec fn is_answer(problem: Problem, charges: [Int]) -> Bool {
   charges.size == problem.width()
@@ -38,9 +49,14 @@ pub spec fn is_answer(problem: Problem, charges: [Int]) -> Bool {
 // Panics if an assignment is wrong or repeated, as that's a bug in the search.
 pub fn compile(problem: Problem, take found: List<List<Int>>) -> List<Entry> {
   claim is_sound(problem, result), result.size == old found.size
+  claim every charges in old found { lists(result, charges) }
 
   var entries = List<Entry>()
-  for charges in take found { entries.push(checked_entry(problem, charges)) }
+  for done, charges in take found {
+    invariant every i in 0..done { lists(entries, (old found)[i]) }
+
+    entries.push(checked_entry(problem, charges))
+  }
 
   entries.sort()
   if not every i in 1..entries.size { entries[i - 1] < entries[i] } {
@@ -52,7 +68,7 @@ pub fn compile(problem: Problem, take found: List<List<Int>>) -> List<Entry> {
 }
 
 fn checked_entry(problem: Problem, take charges: List<Int>) -> Entry {
-  claim is_answer(problem, result.charges)
+  claim is_answer(problem, result.charges), result.charges == old charges
 
   if not passes(problem, charges) { panic("the search found a wrong assignment") }
   var size = 0, total: i128 = 0

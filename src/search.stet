@@ -6,7 +6,7 @@ import ./cubic { Cubic }
 import ./lattice { Vector }
 import ./plan { Equation, Route, Stage, shifted, total_after }
 import ./problem { Problem }
-import ./span { Multiple }
+import ./span { Multiple, Point }
 import ./standard
 import ./whole { Overflow, Whole, worths }
 
@@ -16,11 +16,20 @@ pub spec fn lists(found: [List<Int>], charges: [Int]) -> Bool {
   any each in found { each == charges }
 }
 
+spec fn has_every_answer(found: [List<Int>], problem: Problem, basis: [Vector]) -> Bool {
+  every answer: Point {
+    if is_answer(problem, answer.entries) and span.spans(basis, answer.entries) {
+      lists(found, answer.entries)
+    }
+  }
+}
+
 // Returns the standard assignments within the limit that are in the basis's lattice and cancel the
 // sums of squares and cubes. It uses the narrowest integers that don't overflow.
 pub fn assignments(problem: Problem, basis: [Vector]) -> List<List<Int>> {
   require not basis.is_empty()
   proved require span.have_width(basis, problem.width())
+  claim has_every_answer(result, problem, basis)
 
   search_in<Int>(problem, basis) catch Overflow(_) {
     search_in<i128>(problem, basis) catch Overflow(_) {
@@ -35,25 +44,22 @@ const pieces = 256
 
 fn search_in<N: Whole>(problem: Problem, basis: [Vector]) -> List<List<Int>> {
   proved require span.have_width(basis, problem.width())
+  claim if succeeds { has_every_answer(result, problem, basis) }
 
   stages = plan.stages<N>(problem, basis)
   origin = Walk<N> { charges: List.filled(problem.width(), N.exactly(0)), found: [] }
+  prove worths(origin.charges) == span.origin(problem.width())
   (low, high) = origin.multiples(problem, stages)
-  length = high.minus(low).over(N.exactly(pieces)).plus(N.exactly(1))
-
-  parallel.fold(
-    pieces,
-    pieces,
-    List<List<Int>>(),
-    (edit found, piece) => {
-      start = low.plus(length.times(N.exactly(piece)))
-      end = start.plus(length).minus(N.exactly(1))
-      var walk = copy origin
-      walk.try_multiples(problem, stages, start, if high.is_below(end) { high } else { end })
-      found.append(walk.found)
-    },
-    (edit found, take more) => found.append(more),
+  found = origin.search_on_all_cores(problem, stages, low, high)
+  proof whole_range_is_enough(
+    found,
+    problem,
+    stages,
+    worths(origin.charges),
+    low.worth(),
+    high.worth(),
   )
+  found
 }
 
 // `charges` is the total of the multiples that have been chosen so far.
@@ -92,6 +98,69 @@ spec fn covers_range<N: Whole>(
       lists(found, route.end)
     }
   }
+}
+
+fn Walk.search_on_all_cores(
+  self,
+  problem: Problem,
+  stages: [Stage<N>],
+  low: N,
+  high: N,
+) -> List<List<Int>> {
+  spec start = worths(@charges)
+  claim if succeeds {
+    covers_range(result, problem, stages, start, low.worth(), high.worth())
+  }
+
+  length = high.minus(low).over(N.exactly(pieces)).plus(N.exactly(1))
+  shares = parallel.filled_by(pieces, piece => {
+    first = low.plus(length.times(N.exactly(piece)))
+    last = first.plus(length).minus(N.exactly(1))
+    @search_range(problem, stages, first, if high.is_below(last) { high } else { last })
+  })
+
+  prove every piece, share in shares {
+    covers_range(
+      share,
+      problem,
+      stages,
+      start,
+      low.worth() + length.worth() * piece,
+      min(high.worth(), low.worth() + length.worth() * (piece + 1) - 1),
+    )
+  }
+
+  var found = List<List<Int>>()
+  for piece, share in take shares {
+    invariant covers_range(
+      found,
+      problem,
+      stages,
+      start,
+      low.worth(),
+      min(high.worth(), low.worth() + length.worth() * piece - 1),
+    )
+
+    found.append(share)
+  }
+
+  found
+}
+
+fn Walk.search_range(
+  self,
+  problem: Problem,
+  stages: [Stage<N>],
+  low: N,
+  high: N,
+) -> List<List<Int>> {
+  claim if succeeds {
+    covers_range(result, problem, stages, worths(@charges), low.worth(), high.worth())
+  }
+
+  var walk = copy self
+  walk.try_multiples(problem, stages, low, high)
+  walk.found
 }
 
 // Tries every way to finish the remaining stages, and leaves the charges as they were.

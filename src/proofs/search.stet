@@ -43,3 +43,26 @@ proof fn first_step<N: Whole>(route: Route, problem: Problem, stages: [Stage<N>]
     }
   }
 }
+
+proof fn whole_range_is_enough<N: Whole>(
+  found: [List<Int>],
+  problem: Problem,
+  stages: [Stage<N>],
+  start: [Int],
+  low: Int,
+  high: Int,
+) {
+  require stages.size > 0, covers_range(found, problem, stages, start, low, high)
+  require every x: Multiple {
+    if is_worth_trying(stages, start, x.value, problem.limit) { low <= x.value <= high }
+  }
+
+  claim every route: Route {
+    if route.is_open(stages, start, problem.limit) and is_answer(problem, route.end) {
+      lists(found, route.end)
+    }
+  } by {
+    unfold leads_to_answer(route, problem, stages, start)
+    first_step(route, problem, stages, start)
+  }
+}

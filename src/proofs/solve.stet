@@ -41,3 +41,12 @@ proof fn empty_if_forced(problem: Problem, rows: [Vector], basis: [Vector]) {
     prove cancels_linear_sums(problem, charges.entries) and not span.is_origin(charges.entries)
   }
 }
+
+proof fn answers_are_spanned(problem: Problem, rows: [Vector], basis: [Vector]) {
+  require are_linear_rows(problem, rows), lattice.generates(basis, rows, problem.width())
+  claim every answer: Point {
+    if catalog.is_answer(problem, answer.entries) { span.spans(basis, answer.entries) }
+  } by {
+    rows_mean_the_sums(problem, rows, answer.entries)
+  }
+}
