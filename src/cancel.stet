@@ -1,7 +1,7 @@
 // Tests an assignment against the sums as the problem gives them. This shares no algebra with the
 // search, whose answers it checks.
 import big { Integer }
-import ./problem { Power, Sum }
+import ./problem { Power, Problem, Sum }
 import ./whole { Overflow, Whole }
 
 pub spec fn raised(charge: Int, power: Power) -> Int {
@@ -21,6 +21,14 @@ pub spec fn total(sum: Sum, charges: [Int], count: Int) -> Int {
 
 pub spec fn is_zero(sum: Sum, charges: [Int]) -> Bool {
   charges.size == sum.coefficients.size and total(sum, charges, charges.size) == 0
+}
+
+// The charges are within the limit, cancel every sum, and aren't all zero.
+pub spec fn is_solution(problem: Problem, charges: [Int]) -> Bool {
+  charges.size == problem.width()
+    and every charge in charges { -problem.limit <= charge <= problem.limit }
+    and every sum in problem.sums { is_zero(sum, charges) }
+    and any charge in charges { charge != 0 }
 }
 
 pub fn cancels(sum: Sum, charges: [Int]) -> Bool {

@@ -28,7 +28,20 @@ pub spec fn is_sound(problem: Problem, entries: [Entry]) -> Bool {
   }
 }
 
-pub spec fn lists(entries: [Entry], charges: [Int]) -> Bool {
+// Every solution within the limit, in any form, is equivalent to an entry.
+pub spec fn is_complete(problem: Problem, entries: [Entry]) -> Bool {
+  every solution: Point {
+    if cancel.is_solution(problem, solution.entries) {
+      has_equivalent(problem, entries, solution.entries)
+    }
+  }
+}
+
+spec fn has_equivalent(problem: Problem, entries: [Entry], charges: [Int]) -> Bool {
+  any entry in entries { standard.are_equivalent(problem, charges, entry.charges) }
+}
+
+spec fn lists(entries: [Entry], charges: [Int]) -> Bool {
   any entry in entries { entry.charges == charges }
 }
 
@@ -87,6 +100,19 @@ fn passes(problem: Problem, charges: [Int]) -> Bool {
     and charges.all(charge => -problem.limit <= charge <= problem.limit)
     and problem.sums.all(sum => cancel.cancels(sum, charges))
     and standard.is_standard(problem, charges)
+}
+
+pub proof fn answers_are_enough(problem: Problem, entries: [Entry]) {
+  require has_every_answer(problem, entries)
+  claim is_complete(problem, entries)
+
+  prove every solution: Point {
+    if cancel.is_solution(problem, solution.entries) {
+      has_equivalent(problem, entries, solution.entries)
+    }
+  } by {
+    standard.exists(problem, solution.entries)
+  }
 }
 
 proof fn sound_if_rising(problem: Problem, entries: [Entry]) {

@@ -16,12 +16,16 @@ pub data Particle { name: Text, multiplicity: Positive = 1, copies: Positive = 1
 pub data Group { start: Size, end: Size }
 
 // `names` and `groups` have an item for each position, so a group of three is there three times.
+// No sum tells a group's positions apart.
 pub data Problem { names: List<Text>, groups: List<Group>, sums: List<Sum>, limit: Positive }
   where names.size == groups.size,
     every sum in sums { sum.coefficients.size == groups.size },
     every i, group in groups { group.start <= i < group.end <= groups.size },
     every group in groups {
       every i in group.start..group.end { groups[i] == group }
+    },
+    every sum in sums {
+      every i, group in groups { sum.coefficients[i] == sum.coefficients[group.start] }
     }
 
 // Gives each copy of a particle a position, with interchangeable ones side by side. Each of the

@@ -28,13 +28,15 @@ spec fn cancels_linear_sums(problem: Problem, charges: [Int]) -> Bool {
 pub fn solve(problem: Problem) -> Outcome {
   claim (result is :ruled_out) == linear_sums_force_zero(problem)
   claim if result is :searched(entries) { catalog.is_sound(problem, entries) }
-  claim if result is :searched(entries) { catalog.has_every_answer(problem, entries) }
+  claim if result is :searched(entries) { catalog.is_complete(problem, entries) }
 
   rows = problem.sums.filter(sum => sum.power == :charges).map(sum => sum.coefficients)
   basis = lattice.kernel(rows, problem.width())
   proof empty_if_forced(problem, rows, basis)
   if basis.is_empty() { return :ruled_out }
 
+  entries = catalog.compile(problem, search.assignments(problem, basis))
   proof answers_are_spanned(problem, rows, basis)
-  :searched(catalog.compile(problem, search.assignments(problem, basis)))
+  proof catalog.answers_are_enough(problem, entries)
+  :searched(entries)
 }

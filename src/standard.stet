@@ -1,7 +1,9 @@
 // Among assignments that differ only by a common factor or by swaps, just one is in standard form.
-import ./problem { Problem }
+import ./cancel { is_solution }
+import ./problem { Group, Problem, Sum }
+import ./span { Point }
 
-part proofs/standard
+part proofs/standard, proofs/standardizing
 
 // Two assignments are equivalent if a common factor, which may be negative or a fraction, and swaps
 // within groups turn one into the other.
@@ -33,6 +35,24 @@ pub proof fn is_unique(problem: Problem, a: [Int], b: [Int]) {
     }
   } by {
     equal_if_matched(problem, a, p, b, q)
+  }
+}
+
+// Looking only for standard assignments loses nothing, as every solution is equivalent to one.
+pub proof fn exists(problem: Problem, charges: [Int]) {
+  require is_solution(problem, charges)
+  claim has_standard_equivalent(problem, charges)
+
+  sorting_rearranges(problem, charges)
+  rearranged_solves(problem, charges, sorted_in_groups(problem, charges))
+  divide_out(problem, charges, sorted_in_groups(problem, charges), 1)
+}
+
+pub spec fn has_standard_equivalent(problem: Problem, charges: [Int]) -> Bool {
+  any form: Point {
+    is_solution(problem, form.entries)
+      and has_standard_form(problem, form.entries)
+      and are_equivalent(problem, charges, form.entries)
   }
 }
 
