@@ -1,6 +1,8 @@
 // The question that a physicist asks, with a position for each unknown charge.
 import big { Integer }
 
+part proofs/problem
+
 pub type Positive = Int where it >= 1
 
 // What a sum adds up. The cases are named as they are in a problem file.
@@ -15,10 +17,17 @@ pub data Particle { name: Text, multiplicity: Positive = 1, copies: Positive = 1
 // The positions from `start` up to `end`, whose charges are interchangeable.
 pub data Group { start: Size, end: Size }
 
-// `names` and `groups` have an item for each position, so a group of three is there three times.
-// No sum tells a group's positions apart.
-pub data Problem { names: List<Text>, groups: List<Group>, sums: List<Sum>, limit: Positive }
-  where names.size == groups.size,
+// `particle_at`, `names` and `groups` have an item for each position, so a group of three is there
+// three times. No sum tells a group's positions apart.
+pub data Problem {
+  particle_at: List<Int>,
+  names: List<Text>,
+  groups: List<Group>,
+  sums: List<Sum>,
+  limit: Positive,
+}
+  where particle_at.size == groups.size,
+    names.size == groups.size,
     every sum in sums { sum.coefficients.size == groups.size },
     every i, group in groups { group.start <= i < group.end <= groups.size },
     every group in groups {
@@ -28,22 +37,83 @@ pub data Problem { names: List<Text>, groups: List<Group>, sums: List<Sum>, limi
       every i, group in groups { sum.coefficients[i] == sum.coefficients[group.start] }
     }
 
+// Each copy of each particle has one position, which bears its name, and there are no others.
+pub spec fn Problem.has_positions_for(self, particles: [Particle]) -> Bool {
+  are_names_of(@names, @particle_at, particles)
+    and every index, particle in particles { @particle_at.count_of(index) == particle.copies }
+}
+
+spec fn are_names_of(names: [Text], particle_at: [Int], particles: [Particle]) -> Bool {
+  names.size == particle_at.size and every i, index in particle_at {
+    0 <= index < particles.size
+      and particles[index].names_copy(particle_at[..i].count_of(index) + 1, names[i])
+  }
+}
+
+spec fn Particle.names_copy(self, number: Int, name: Str) -> Bool {
+  opaque
+
+  if @copies == 1 {
+    name == @name
+  } else {
+    name.bytes == @name.bytes + ['.'] + signed_decimal(number)
+  }
+}
+
+// Neither a multiplicity nor any sum tells these two particles apart.
+pub spec fn are_alike(particles: [Particle], sums: [Sum], a: Int, b: Int) -> Bool {
+  opaque
+
+  particles.get(a)?.multiplicity == particles.get(b)?.multiplicity
+    and every sum in sums { sum.coefficients.get(a) == sum.coefficients.get(b) }
+}
+
 // Gives each copy of a particle a position, with interchangeable ones side by side. Each of the
 // sums has a coefficient for each particle.
 pub fn Problem.new(particles: [Particle], sums: [Sum], limit: Positive) -> Problem {
   require every sum in sums { sum.coefficients.size == particles.size }
+  claim result.limit == limit, result.has_positions_for(particles)
+
+  // Each position has its particle's coefficients.
+  claim result.sums.size == sums.size and every s, sum in result.sums {
+    sum.power == sums[s].power and every i, index in result.particle_at {
+      sums[s].coefficients.get(index) == sum.coefficients[i]
+    }
+  }
+
+  // Two positions share a group just if their particles are alike.
+  claim every i, a in result.particle_at {
+    every j, b in result.particle_at {
+      (result.groups[i] == result.groups[j]) == are_alike(particles, sums, a, b)
+    }
+  }
 
   var names = List<Text>(), groups = List<Group>(), particle_at = List<Int>()
-  for members in interchangeable_sets(particles, sums) {
+  sets = interchangeable_sets(particles, sums)
+  for done, members in sets {
+    invariant are_names_of(names, particle_at, particles), groups.size == names.size
+    invariant every index, particle in particles {
+      particle_at.count_of(index)
+        == if is_in_any(sets[..done], index) { particle.copies } else { 0 }
+    }
+
+    invariant every group in groups { group.start < groups.size }
+    invariant are_groups_of(groups, particle_at, particles, sums)
+
     start = names.size
-    for member in members {
-      particle = particles[member]
-      particle_at.grow_by(particle.copies, member)
-      for number in 1..=particle.copies {
-        names.push(if particle.copies == 1 { particle.name } else { "{particle.name}.{number}" })
+    spec earlier = particle_at
+    prove every index in earlier { is_in_any(sets[..done], index) }
+    prove every a in earlier {
+      every b in members {
+        not are_alike(particles, sums, a, b) and not are_alike(particles, sums, b, a)
       }
     }
 
+    prove every a in members {
+      every b in members { are_alike(particles, sums, a, b) }
+    }
+
+    add_positions(edit particle_at, edit names, particles, members)
     groups.grow_to(names.size, Group { start, end: names.size })
   }
 
@@ -52,16 +122,84 @@ pub fn Problem.new(particles: [Particle], sums: [Sum], limit: Positive) -> Probl
     coefficients: particle_at.map(i => sum.coefficients[i]),
   })
 
-  Problem { names, groups, sums: expanded, limit }
+  Problem { particle_at, names, groups, sums: expanded, limit }
+}
+
+// Adds a position for each copy of each member.
+fn add_positions(
+  edit particle_at: List<Int>,
+  edit names: List<Text>,
+  particles: [Particle],
+  members: [Int],
+) {
+  proved require are_names_of(names, particle_at, particles), is_rising(members)
+  proved require every member in members {
+    0 <= member < particles.size and not particle_at.has(member)
+  }
+
+  claim are_names_of(names, particle_at, particles),
+    adds_copies(particle_at, old particle_at, particles, members)
+
+  for done, member in members {
+    invariant are_names_of(names, particle_at, particles),
+      adds_copies(particle_at, old particle_at, particles, members[..done])
+
+    prove not members[..done].has(member)
+    prove particle_at.count_of(member) == 0
+    add_copies(edit particle_at, edit names, particles, member)
+  }
+}
+
+fn add_copies(
+  edit particle_at: List<Int>,
+  edit names: List<Text>,
+  particles: [Particle],
+  index: Int,
+) {
+  proved require are_names_of(names, particle_at, particles),
+    particle_at.count_of(index) == 0,
+    0 <= index < particles.size
+  claim are_names_of(names, particle_at, particles),
+    repeats(particle_at, old particle_at, index, particles[index].copies)
+
+  particle = particles[index]
+  for done in 0..particle.copies {
+    invariant are_names_of(names, particle_at, particles),
+      repeats(particle_at, old particle_at, index, done)
+
+    particle_at.push(index)
+    names.push(particle.name_of_copy(done + 1))
+  }
+}
+
+fn Particle.name_of_copy(self, number: Int) -> Text {
+  claim @names_copy(number, result)
+
+  if @copies == 1 { @name } else { "{@name}.{number}" }
 }
 
 // Sorts the particles' indexes into sets that neither a multiplicity nor any sum tells apart.
 fn interchangeable_sets(particles: [Particle], sums: [Sum]) -> List<List<Int>> {
+  claim is_partition(result, particles, sums)
+  proved require every sum in sums { sum.coefficients.size == particles.size }
+
   var sets = Map<(Int, List<Integer>), List<Int>>()
   for i, particle in particles {
-    sets.get_or_insert((particle.multiplicity, sums.map(sum => sum.coefficients[i])), []).push(i)
+    invariant every key, members in sets {
+      is_rising(members)
+        and every member in members { 0 <= member < i and has_key(particles, sums, member, key) }
+    }
+
+    invariant every index in 0..i {
+      any _, members in sets { members.has(index) }
+    }
+
+    traits = (Int(particle.multiplicity), sums.map(sum => sum.coefficients[i]))
+    prove has_key(particles, sums, i, traits)
+    sets.get_or_insert(traits, []).push(i)
   }
 
+  proof keys_partition(sets, particles, sums)
   sets.values()
 }
 

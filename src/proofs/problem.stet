@@ -1,0 +1,110 @@
+// What holds partway through laying out a problem's positions.
+part of problem
+
+spec fn is_rising(indexes: [Int]) -> Bool {
+  every j in 0..indexes.size {
+    every i in 0..j { indexes[i] < indexes[j] }
+  }
+}
+
+spec fn is_in_any(sets: [List<Int>], index: Int) -> Bool {
+  any members in sets { members.has(index) }
+}
+
+// Each particle is in one set, once, and two are in the same set just if they're alike.
+spec fn is_partition(sets: [List<Int>], particles: [Particle], sums: [Sum]) -> Bool {
+  every index in 0..particles.size { is_in_any(sets, index) }
+    and every members in sets {
+      is_rising(members) and every member in members { 0 <= member < particles.size }
+    }
+    and every s, firsts in sets {
+      every t, seconds in sets {
+        every a in firsts {
+          every b in seconds { (s == t) == are_alike(particles, sums, a, b) }
+        }
+      }
+    }
+}
+
+spec fn has_key(particles: [Particle], sums: [Sum], index: Int, key: (Int, List<Integer>)) -> Bool {
+  opaque
+
+  0 <= index < particles.size
+    and key.0 == particles[index].multiplicity
+    and key.1.size == sums.size
+    and every s, sum in sums { sum.coefficients.get(index) == key.1[s] }
+}
+
+proof fn alike_if_keys_match(
+  particles: [Particle],
+  sums: [Sum],
+  a: Int,
+  a_key: (Int, List<Integer>),
+  b: Int,
+  b_key: (Int, List<Integer>),
+) {
+  require has_key(particles, sums, a, a_key), has_key(particles, sums, b, b_key)
+  claim are_alike(particles, sums, a, b) == (a_key == b_key)
+
+  unfold are_alike(particles, sums, a, b)
+  unfold has_key(particles, sums, a, a_key)
+  unfold has_key(particles, sums, b, b_key)
+}
+
+proof fn keys_partition(
+  sets: Map<(Int, List<Integer>), List<Int>>,
+  particles: [Particle],
+  sums: [Sum],
+) {
+  require every key, members in sets {
+    is_rising(members) and every member in members {
+      0 <= member < particles.size and has_key(particles, sums, member, key)
+    }
+  }
+
+  require every index in 0..particles.size {
+    any _, members in sets { members.has(index) }
+  }
+
+  claim is_partition(sets.entry_list().map(entry => entry.value), particles, sums)
+
+  prove every s, first in sets.entry_list() {
+    every t, second in sets.entry_list() {
+      every a in first.value {
+        every b in second.value { (s == t) == are_alike(particles, sums, a, b) }
+      }
+    }
+  } by {
+    alike_if_keys_match(particles, sums, a, first.key, b, second.key)
+  }
+}
+
+spec fn are_groups_of(
+  groups: [Group],
+  particle_at: [Int],
+  particles: [Particle],
+  sums: [Sum],
+) -> Bool {
+  groups.size == particle_at.size and every i, a in particle_at {
+    every j, b in particle_at { (groups[i] == groups[j]) == are_alike(particles, sums, a, b) }
+  }
+}
+
+// `after` is `before`, and then each member once for each of its copies.
+spec fn adds_copies(after: [Int], before: [Int], particles: [Particle], members: [Int]) -> Bool {
+  before.is_prefix_of(after)
+    and every i in before.size..after.size { members.has(after[i]) }
+    and every index, particle in particles {
+      after.count_of(index)
+        == if members.has(index) { particle.copies } else { before.count_of(index) }
+    }
+}
+
+// `after` is `before`, and then the index `count` times.
+spec fn repeats(after: [Int], before: [Int], index: Int, count: Int) -> Bool {
+  before.is_prefix_of(after)
+    and every i in before.size..after.size { after[i] == index }
+    and every other: Int {
+      after.count_of(other) == before.count_of(other) + if other == index { count } else { 0 }
+    }
+}
