@@ -1,17 +1,11 @@
 // Reads a problem file. README.md describes the format.
-import big { Integer }
 import scan { Scanner }
 import unicode
-import ./problem { Particle, Positive, Power, Problem, Sum }
+import ./problem { Particle, Positive, Power, Problem }
+import ./written { Term, WrittenSum }
 
 // What's wrong with a file. There's no place if something is missing from the whole of it.
 pub data Mistake { place: scan.Position?, message: Text }
-
-// A particle, by its index, and its weight in a sum.
-type Term { particle: Size, numerator: Int, denominator: Positive }
-
-// A sum with no list of terms is over all the particles.
-type WrittenSum { power: Power, terms: List<Term>? }
 
 // What the lines so far have said.
 type Draft { limit: Positive? = none, particles: List<Particle> = [], sums: List<WrittenSum> = [] }
@@ -33,7 +27,7 @@ pub fn read_problem(text: Str, limit: Positive? = none) -> Problem {
   if draft.particles.is_empty() { fail missing("there are no particles") }
   chosen =
     limit else draft.limit else fail missing("there's no limit: add a line such as `limit 10`")
-  Problem(draft.particles, draft.sums.map(sum => sum.in_integers(draft.particles)), chosen)
+  written.to_problem(draft.particles, draft.sums, chosen)
 }
 
 fn missing(message: Str) -> Mistake { Mistake { place: none, message } }
@@ -134,47 +128,15 @@ fn read_positive(edit scanner: Scanner) -> Positive {
 
 fn read_number(edit scanner: Scanner) -> Int {
   start = token_start(edit scanner)
-  written = scanner.eat_while(digits)
-  if written.is_empty() or scanner.eat(".") {
+  numeral = scanner.eat_while(digits)
+  if numeral.is_empty() or scanner.eat(".") {
     fail scanner.error_at(start, "expected a whole number")
   }
 
-  written.to_int() else fail scanner.error_at(start, "expected a number below 2^63")
+  numeral.to_int() else fail scanner.error_at(start, "expected a number below 2^63")
 }
 
 fn token_start(edit scanner: Scanner) -> Size {
   _ = scanner.skip_to_token()
   scanner.offset()
-}
-
-// Multiplies each weight by its particle's multiplicity, and clears the denominators.
-fn WrittenSum.in_integers(self, particles: [Particle]) -> Sum {
-  weights = if @terms is some(terms) {
-    whole_weights(terms, particles.size)
-  } else {
-    List.filled(particles.size, Integer.from_int(1))
-  }
-
-  coefficients = List.filled_by(particles.size, i => weights[i].mul_int(particles[i].multiplicity))
-  Sum { power: @power, coefficients }
-}
-
-// Returns each particle's weight times the least common denominator.
-fn whole_weights(terms: [Term], particle_count: Size) -> List<Integer> {
-  var common = Integer.from_int(1)
-  for term in terms {
-    rest = divide(common, term.denominator).remainder.to_int() else panic("it's below the divisor")
-    common = common.mul_int(term.denominator / rest.gcd(term.denominator))
-  }
-
-  var weights = List.filled(particle_count, Integer.from_int(0))
-  for term in terms {
-    weights[term.particle] = divide(common, term.denominator).quotient.mul_int(term.numerator)
-  }
-
-  weights
-}
-
-fn divide(number: Integer, divisor: Positive) -> big.Division {
-  number.div_rem_floor(Integer.from_int(divisor)) else panic("the divisor is positive")
 }

@@ -146,7 +146,7 @@ proof fn numerator_divides(a: [Int], p: Int, b: [Int], q: Int) {
   }
 }
 
-proof fn multiple_divides(number: Int, divisor: Int, quotient: Int) {
+pub proof fn multiple_divides(number: Int, divisor: Int, quotient: Int) {
   require divisor > 0, number == divisor * quotient
   claim number % divisor == 0
 }

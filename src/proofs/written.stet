@@ -1,0 +1,89 @@
+// Why clearing the denominators keeps the weights in proportion.
+part of written
+
+spec fn WrittenSum.has_whole_form(self, sum: Sum, particles: [Particle]) -> Bool {
+  any scale: Multiple {
+    @scales_to(sum, scale.value, particles, range_list(0, particles.size))
+  }
+}
+
+spec fn is_common_denominator(common: Int, terms: [Term]) -> Bool {
+  common > 0 and every term in terms { common % term.denominator == 0 }
+}
+
+proof fn one_more_denominator(common: Int, terms: [Term], done: Int, shared: Int) {
+  require 0 <= done < terms.size, is_common_denominator(common, terms[..done])
+  require shared > 0,
+    terms[done].denominator % shared == 0,
+    (common % terms[done].denominator) % shared == 0
+  claim is_common_denominator(common * (terms[done].denominator / shared), terms[..done + 1])
+
+  denominator = Int(terms[done].denominator)
+  missing = denominator / shared
+  quotient = common / denominator * missing + common % denominator / shared
+  prove denominator == missing * shared, missing > 0
+  prove common == quotient * shared
+  multiple_divides(common * missing, denominator, quotient)
+  prove every term in terms[..done] { common * missing % term.denominator == 0 } by {
+    multiple_divides(common * missing, term.denominator, common / term.denominator * missing)
+  }
+}
+
+proof fn alike_if_interchangeable(
+  particles: [Particle],
+  sums: [WrittenSum],
+  whole_sums: [Sum],
+  a: Int,
+  b: Int,
+) {
+  require whole_sums.size == sums.size,
+    every s, sum in sums { sum.has_whole_form(whole_sums[s], particles) }
+  require 0 <= a < particles.size, 0 <= b < particles.size
+  claim problem.are_alike(particles, whole_sums, a, b) == are_interchangeable(particles, sums, a, b)
+
+  unfold problem.are_alike(particles, whole_sums, a, b)
+  if particles[a].multiplicity == particles[b].multiplicity {
+    prove every s, sum in sums {
+      (whole_sums[s].coefficients.get(a) == whole_sums[s].coefficients.get(b))
+        == sum.weight(a).is_same_as(sum.weight(b))
+    } by {
+      same_coefficient(sum, whole_sums[s], particles, a, b)
+    }
+  }
+}
+
+proof fn same_coefficient(sum: WrittenSum, whole: Sum, particles: [Particle], a: Int, b: Int) {
+  require sum.has_whole_form(whole, particles), 0 <= a < particles.size, 0 <= b < particles.size
+  require particles[a].multiplicity == particles[b].multiplicity
+  claim (whole.coefficients.get(a) == whole.coefficients.get(b))
+    == sum.weight(a).is_same_as(sum.weight(b))
+
+  (first, second) = (whole.coefficients[a], whole.coefficients[b])
+  first.equals_by_value(second)
+  prove every scale: Multiple {
+    if sum.scales_to(whole, scale.value, particles, range_list(0, particles.size)) {
+      (first.value() == second.value()) == sum.weight(a).is_same_as(sum.weight(b))
+    }
+  } by {
+    prove range_list(0, particles.size)[a] == a, range_list(0, particles.size)[b] == b
+    same_product(
+      first.value(),
+      sum.weight(a),
+      second.value(),
+      sum.weight(b),
+      scale.value * particles[a].multiplicity,
+    )
+  }
+}
+
+proof fn same_product(x: Int, a: Fraction, y: Int, b: Fraction, factor: Int) {
+  require is_product(x, factor, a),
+    is_product(y, factor, b),
+    factor > 0,
+    a.denominator > 0,
+    b.denominator > 0
+  claim (x == y) == a.is_same_as(b)
+
+  prove (x - y) * (a.denominator * b.denominator)
+    == factor * (a.numerator * b.denominator - b.numerator * a.denominator)
+}
