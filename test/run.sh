@@ -32,3 +32,18 @@ expect_line "No assignments with charges from -3000000 to 3000000. Larger charge
 expect_line '24,551 assignments with charges from -4 to 4:'
 grep -v '^particle N' "$examples/three-families.txt" | "$PROGRAM" - --limit 5 > out
 expect_line '625 assignments with charges from -5 to 5:'
+
+# Two free charges give 4 (φ(1) + ... + φ(limit)) ratios, where φ is Euler's totient. Every value of
+# the first charge has some, so these count what the threads' pieces drop or repeat at their edges.
+for limit in 255 256 257 512; do
+  count=$(awk -v limit=$limit 'BEGIN {
+    for (n = 1; n <= limit; n++) {
+      total += phi[n] += n
+      for (m = 2 * n; m <= limit; m += n) phi[m] -= phi[n]
+    }
+    print 4 * total
+  }')
+  printf 'particle a\nparticle b multiplicity 2\n' | "$PROGRAM" - --limit $limit > out
+  rows=$(($(wc -l < out) - 2))
+  [ $rows -eq "$count" ] || { echo "expected $count rows at limit $limit, not $rows"; exit 1; }
+done
