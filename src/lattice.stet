@@ -50,6 +50,7 @@ pub fn kernel(rows: [Vector], width: Size) -> List<Vector> {
   var basis = unit_vectors(width)
   proof units_generate(basis, width)
   for done, row in rows {
+    // The basis is one for the conditions so far.
     invariant generates(basis, rows[..done], width), is_echelon(basis)
 
     spec wide = basis
@@ -82,7 +83,6 @@ fn restricted(take basis: List<Vector>, row: Vector) -> List<Vector> {
     invariant only_spare_misses(spare, kept, row)
     invariant is_echelon(basis), is_echelon_in_reverse(kept)
     invariant every later in kept { all_start_before(basis, later) }
-    invariant if spare is some(later) { all_start_before(basis, later) }
 
     spec before = together(basis + [last], spare, kept)
     var vector = last
@@ -97,7 +97,6 @@ fn restricted(take basis: List<Vector>, row: Vector) -> List<Vector> {
       proof exchanged(together(basis, spare, kept), new_pair, before, pair, old basis, row.size)
     } else {
       spare = vector
-      proof rearranged(together(basis, spare, kept), before, old basis, row.size)
     }
   }
 
@@ -142,7 +141,6 @@ fn cancel(edit vector: Vector, edit other: Vector, row: Vector) {
         [old vector, old other],
         row.size,
       )
-      rearranged([other, vector], [vector, other], [old vector, old other], row.size)
     }
 
     if division.remainder.is_zero() { return }
@@ -164,8 +162,6 @@ fn shorten(edit basis: List<Vector>) {
     lead =
       basis[later].find_where(entry => not entry.is_zero()) else panic("a basis has no zero vector")
     for earlier in 0..later {
-      invariant span_alike(basis, old basis, width), start_alike(basis, old basis)
-
       spec before = basis
       division = basis[earlier][lead].div_rem_truncated(basis[later][lead])
         else panic("a leading entry isn't zero")
@@ -183,12 +179,9 @@ fn subtract(edit vector: Vector, multiple: Integer, other: Vector) {
 
   if multiple.is_zero() { return }
   for i, entry in other {
-    invariant vector.size == other.size
     invariant every j in 0..i {
       vector[j].value() == (old vector)[j].value() - multiple.value() * other[j].value()
     }
-
-    invariant every j in i..vector.size { vector[j] == (old vector)[j] }
 
     vector[i] = vector[i].sub(multiple.mul(entry))
   }

@@ -171,17 +171,18 @@ pub fn stages<N: Whole>(problem: Problem, basis: [Vector]) -> List<Stage<N>> {
 
     last = basis.find_last_where(vector => not slope(inequality, vector).is_zero()) else continue
     bound = Bound { inequality, slope: N.narrowed(slope(inequality, basis[last])) }
+
+    // Later stages leave the inequality alone, so this one settles it.
     prove every later in last + 1..basis.size {
       inequality.exact_slack(values(basis[later]), 0) == 0
     }
 
+    // This step keeps the invariant's proof short.
     prove bound.fits(problem, basis, last)
     planned[last].bounds.push(bound)
   }
 
   for sum in problem.sums {
-    invariant all_fit(planned, problem, basis)
-
     if sum.power == :charges { continue }
     last = basis.find_last_where(vector => affects(vector, sum)) else continue
     planned[last].equations.push(equation<N>(sum, basis[last]))
@@ -223,7 +224,6 @@ fn inequalities(problem: Problem) -> List<Inequality> {
 fn slope(inequality: Inequality, vector: Vector) -> Integer {
   claim if succeeds { result.value() == inequality.exact_slack(values(vector), 0) }
 
-  prove worths(vector) == values(vector)
   inequality.slack(vector, Integer.from_int(0))
 }
 

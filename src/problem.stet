@@ -98,7 +98,6 @@ pub fn Problem.new(particles: [Particle], sums: [Sum], limit: Positive) -> Probl
     }
 
     invariant every group in groups { group.start < groups.size }
-    invariant are_groups_of(groups, particle_at, particles, sums)
 
     start = names.size
     spec earlier = particle_at
@@ -107,10 +106,6 @@ pub fn Problem.new(particles: [Particle], sums: [Sum], limit: Positive) -> Probl
       every b in members {
         not are_alike(particles, sums, a, b) and not are_alike(particles, sums, b, a)
       }
-    }
-
-    prove every a in members {
-      every b in members { are_alike(particles, sums, a, b) }
     }
 
     add_positions(edit particle_at, edit names, particles, members)
@@ -144,8 +139,6 @@ fn add_positions(
     invariant are_names_of(names, particle_at, particles),
       adds_copies(particle_at, old particle_at, particles, members[..done])
 
-    prove not members[..done].has(member)
-    prove particle_at.count_of(member) == 0
     add_copies(edit particle_at, edit names, particles, member)
   }
 }

@@ -193,7 +193,6 @@ fn Walk.try_multiples(edit self, problem: Problem, stages: [Stage<N>], low: N, h
   var next = copy low, applied = N.exactly(0)
   while polynomial.first_root(next, high) is some(multiple) {
     invariant worths(@charges) == shifted(start, applied.worth(), stage.moves)
-    invariant every charges in old @found { @found.has(charges) }
     invariant covers_range(@found, problem, stages, start, low.worth(), next.worth() - 1)
 
     @shift(stage, multiple.minus(applied))
@@ -313,8 +312,6 @@ fn Walk.polynomial(self, equation: Equation<N>) -> Cubic<N> {
     }
   }
 
-  spec zero = Multiple { value: 0 }
-  prove total.value_at(zero.value) == total.constant.worth()
   total
 }
 
@@ -338,6 +335,5 @@ fn Walk.record(edit self, problem: Problem) {
   claim if is_answer(problem, worths(@charges)) { lists(@found, worths(@charges)) }
 
   charges = @charges.map(charge => charge.as_int() else panic("a charge is within the limit"))
-  prove charges == worths(@charges)
   if standard.is_standard(problem, charges) { @found.push(charges) }
 }

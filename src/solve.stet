@@ -36,6 +36,8 @@ pub fn solve(problem: Problem) -> Outcome {
   if basis.is_empty() { return :ruled_out }
 
   entries = catalog.compile(problem, search.assignments(problem, basis))
+
+  // The search covers the lattice, and no answer lies outside it.
   proof answers_are_spanned(problem, rows, basis)
   proof catalog.answers_are_enough(problem, entries)
   :searched(entries)

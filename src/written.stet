@@ -2,7 +2,6 @@
 import big { Integer }
 import ./problem { Particle, Positive, Power, Problem, Sum }
 import ./span { Multiple }
-import ./standard { multiple_divides }
 
 part proofs/written
 
@@ -126,9 +125,7 @@ fn common_denominator(terms: [Term]) -> Integer {
     invariant is_common_denominator(common.value(), terms[..done])
 
     rest = divide(common, term.denominator).remainder.to_int() else panic("it's below the divisor")
-    shared = rest.gcd(term.denominator)
-    proof one_more_denominator(common.value(), terms, done, shared)
-    common = common.mul_int(term.denominator / shared)
+    common = common.mul_int(term.denominator / rest.gcd(term.denominator))
   }
 
   common

@@ -46,7 +46,7 @@ proof fn moving_right<N: Whole>(cubic: Cubic<N>, x: Int, y: Int) {
   one_step(a, b, c, d, h)
   one_step(a, b, c1, d, h)
   one_step(a, b1, c1, d, h)
-  one_step(a1, b1, c1, d, h)
+  one_step(a1, b1, c1, d, h)  // From the fourth step on, the value is that at y.
   one_step(a1, b1, c2, d, h)
   one_step(a1, b2, c2, d, h)  // The sixth step ends at the coefficients for y.
 }

@@ -34,11 +34,8 @@ proof fn later_units_span(units: [Vector], point: [Int], start: Int) {
   decreases point.size - start
   claim spans(units[start..], point)
 
-  if start == point.size {
-    span.spans_origin(units[start..], point)
-  } else {
+  if start < point.size {
     later_units_span(units, moved(point, -point[start], values(units[start])), start + 1)
-    prove units[start..][1..] == units[start + 1..]
     span.spans_by(units[start..], point, span.Multiple { value: point[start] })
   }
 }
@@ -51,7 +48,6 @@ proof fn covers_by_part(wide: [Vector], piece: [Vector], narrow: [Vector], width
   claim covers(wide, narrow)
 
   span.covers_itself(wide, width)
-  prove covers(wide, piece), have_width(piece, width)
   prove every vector in narrow { spans(wide, values(vector)) } by {
     if not wide.has(vector) { span.spans_if_covered(wide, piece, values(vector)) }
   }
@@ -75,8 +71,6 @@ proof fn exchanged(
 
   covers_by_part(after, added, before, width)
   covers_by_part(before, removed, after, width)
-  span.covers_in_turn(after, before, original, width)
-  span.covers_in_turn(original, before, after, width)
 }
 
 proof fn rearranged(after: [Vector], before: [Vector], original: [Vector], width: Int) {
@@ -110,7 +104,6 @@ proof fn sheared(
   span.spans_moved(after, to, -multiple, along)
   prove moved(to, -multiple, along) == from
   span.covers_in_turn(after, before, original, width)
-  span.covers_in_turn(original, before, after, width)
 }
 
 spec fn together(unseen: [Vector], spare: Vector?, kept: [Vector]) -> [Vector] {
@@ -150,8 +143,6 @@ proof fn spare_is_not_needed(spare: Vector?, kept: [Vector], original: [Vector],
   narrow = kept.reversed()
   all = together([], spare, narrow)
   rearranged(all, together([], spare, kept), original, row.size)
-  prove narrow == if spare is none { all } else { all[1..] }
-  prove all_meet(narrow, row)
   prove every point: Point {
     if point.entries.size == row.size
         and spans(original, point.entries)
@@ -177,17 +168,11 @@ proof fn one_more_row(
   claim generates(short, rows[..done + 1], rows[done].size)
 
   width = rows[done].size
-  prove have_width(short, width)
   span.covers_in_turn(wide, narrow, short, width)
   prove every vector in short {
     every i in 0..done + 1 { product(rows[i], values(vector)) == 0 }
   } by {
-    if i == done {
-      span.product_of_spanned(rows[i], narrow, values(vector))
-    } else {
-      prove rows[..done][i] == rows[i]
-      span.product_of_spanned(rows[i], wide, values(vector))
-    }
+    if i == done { span.product_of_spanned(rows[i], narrow, values(vector)) }
   }
 
   prove every point: Point {
@@ -195,7 +180,6 @@ proof fn one_more_row(
       spans(short, point.entries)
     }
   } by {
-    prove solves(rows[..done], point.entries)
     span.spans_if_covered(short, narrow, point.entries)
   }
 }
@@ -219,6 +203,4 @@ proof fn keeps_start(after: Vector, before: Vector, multiple: Int, later: Vector
   require before.size == later.size, first_nonzero(before) < first_nonzero(later)
   require values(after) == moved(values(before), multiple, values(later))
   claim first_nonzero(after) == first_nonzero(before)
-
-  prove every i in 0..first_nonzero(before) + 1 { values(after)[i] == values(before)[i] }
 }

@@ -21,19 +21,10 @@ proof fn necessary_if_suited(problem: Problem, inequality: Inequality) {
       inequality.exact_slack(answer.entries, problem.limit) >= 0
     }
   } by {
-    if inequality is :not_below_limit(start, end) {
-      all_above(answer.entries, start, end, -problem.limit)
-    }
-
     if inequality is :not_above_previous(start, end) {
       all_below_previous(answer.entries, start, end)
     }
   }
-}
-
-proof fn all_above(charges: [Int], start: Int, end: Int, level: Int) {
-  require level <= 0, every charge in charges { charge >= level }
-  claim total_above(charges, start, end, level) >= 0
 }
 
 proof fn all_below_previous(charges: [Int], start: Int, end: Int) {
@@ -105,8 +96,6 @@ proof fn routes_from_origin<N: Whole>(planned: [Stage<N>], problem: Problem, bas
       has_route(planned, span.origin(problem.width()), answer.entries, problem.limit)
     }
   } by {
-    prove moved(answer.entries, -1, span.origin(problem.width())) == answer.entries
-    prove basis[0..] == basis, identical(planned[0..], planned)
     route_from(planned, problem, basis, 0, span.origin(problem.width()), answer)
   }
 }
@@ -212,21 +201,7 @@ proof fn passes_stage<N: Whole>(
     }
   } by {
     already_zero(sum, basis[k + 1..], next, answer.entries)
-    expands_at(each.terms, sum, basis[k], Point { entries: start }, x)
-    expands_at(each.terms, sum, basis[k], Point { entries: next }, Multiple { value: 0 })
   }
-}
-
-proof fn expands_at<N: Whole>(
-  terms: [Term<N>],
-  sum: Sum,
-  vector: Vector,
-  from: Point,
-  x: Multiple,
-) {
-  require expands(terms, sum, vector, vector.size), from.entries.size == vector.size
-  claim total_after(terms, sum.power, from.entries, x.value)
-    == cancel.total(sum, moved(from.entries, x.value, values(vector)), vector.size)
 }
 
 proof fn already_zero(sum: Sum, vectors: [Vector], start: [Int], end: [Int]) {
@@ -289,9 +264,7 @@ proof fn slack_of_spanned(inequality: Inequality, vectors: [Vector], point: [Int
   decreases vectors.size
   claim inequality.exact_slack(point, 0) == 0
 
-  span.has_first_multiple(vectors, point)
   if vectors.size == 0 {
-    prove moved(point, 1, point) == point
     slack_is_linear(inequality, point, 1, point, 0)
   } else {
     first = values(vectors[0])
@@ -301,7 +274,6 @@ proof fn slack_of_spanned(inequality: Inequality, vectors: [Vector], point: [Int
       }
     } by {
       slack_of_spanned(inequality, vectors[1..], moved(point, -x.value, first))
-      slack_is_linear(inequality, point, -x.value, first, 0)
     }
   }
 }

@@ -45,10 +45,6 @@ proof fn alike_if_keys_match(
 ) {
   require has_key(particles, sums, a, a_key), has_key(particles, sums, b, b_key)
   claim are_alike(particles, sums, a, b) == (a_key == b_key)
-
-  unfold are_alike(particles, sums, a, b)
-  unfold has_key(particles, sums, a, a_key)
-  unfold has_key(particles, sums, b, b_key)
 }
 
 proof fn keys_partition(
@@ -76,17 +72,6 @@ proof fn keys_partition(
     }
   } by {
     alike_if_keys_match(particles, sums, a, first.key, b, second.key)
-  }
-}
-
-spec fn are_groups_of(
-  groups: [Group],
-  particle_at: [Int],
-  particles: [Particle],
-  sums: [Sum],
-) -> Bool {
-  groups.size == particle_at.size and every i, a in particle_at {
-    every j, b in particle_at { (groups[i] == groups[j]) == are_alike(particles, sums, a, b) }
   }
 }
 

@@ -30,14 +30,9 @@ proof fn first_step<N: Whole>(route: Route, problem: Problem, stages: [Stage<N>]
   require leads_to_answer(route, problem, stages, start)
   claim starts_well(route, problem, stages, start)
 
-  unfold leads_to_answer(route, problem, stages, start)
-  unfold route.is_open(stages, start, problem.limit)
   if stages.size > 0 {
     multiple = route.multiples[0].value
-    next = shifted(start, multiple, stages[0].moves)
-    unfold leads_to_answer(route.rest(), problem, stages[1..], next)
     if stages.size == 1 and span.is_origin(start) {
-      unfold route.rest().is_open(stages[1..], next, problem.limit)
       steps = range_list(0, start.size).map(i => plan.step_at(stages[0].moves, i))
       standard.only_units_divide(route.end, problem.limit, multiple, steps)
     }
@@ -62,7 +57,6 @@ proof fn whole_range_is_enough<N: Whole>(
       lists(found, route.end)
     }
   } by {
-    unfold leads_to_answer(route, problem, stages, start)
     first_step(route, problem, stages, start)
   }
 }

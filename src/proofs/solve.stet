@@ -33,9 +33,9 @@ proof fn empty_if_forced(problem: Problem, rows: [Vector], basis: [Vector]) {
       if cancels_linear_sums(problem, charges.entries) { span.is_origin(charges.entries) }
     } by {
       rows_mean_the_sums(problem, rows, charges.entries)
-      span.has_first_multiple(basis, charges.entries)
     }
   } else {
+    // The first vector of the basis is a solution that isn't zero.
     charges = Point { entries: span.values(basis[0]) }
     rows_mean_the_sums(problem, rows, charges.entries)
     prove cancels_linear_sums(problem, charges.entries) and not span.is_origin(charges.entries)

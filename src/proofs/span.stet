@@ -24,25 +24,6 @@ pub proof fn has_first_multiple(vectors: [Vector], point: [Int]) {
       spans(vectors[1..], moved(point, -multiple.value, values(vectors[0])))
     }
   }
-
-  unfold spans(vectors, point)
-  if vectors.size == 0 {
-    prove is_combination(vectors, Point { entries: [] }.entries, point) == is_origin(point)
-  } else {
-    prove every multiples: Point {
-      if is_combination(vectors, multiples.entries, point) {
-        any multiple: Multiple {
-          spans(vectors[1..], moved(point, -multiple.value, values(vectors[0])))
-        }
-      }
-    } by {
-      (first, later) =
-        (Multiple { value: multiples.entries[0] }, Point { entries: multiples.entries[1..] })
-      rest = moved(point, -first.value, values(vectors[0]))
-      prove is_combination(vectors[1..], later.entries, rest)
-      prove spans(vectors[1..], rest) by { unfold spans(vectors[1..], rest) }
-    }
-  }
 }
 
 pub proof fn spans_origin(vectors: [Vector], point: [Int]) {
@@ -65,7 +46,6 @@ pub proof fn spans_member(vectors: [Vector], vector: Vector) {
     spans_by(vectors, point, Multiple { value: 1 })
   } else {
     spans_member(vectors[1..], vector)
-    prove moved(point, 0, values(vectors[0])) == point
     spans_by(vectors, point, Multiple { value: 0 })
   }
 }
@@ -91,7 +71,6 @@ pub proof fn spans_moved(vectors: [Vector], point: [Int], multiple: Int, directi
       total = Multiple { value: a.value + multiple * b.value }
       (from, along) = (moved(point, -a.value, first), moved(direction, -b.value, first))
       spans_moved(rest, from, multiple, along)
-      prove moved(from, multiple, along) == moved(end, -total.value, first)
       spans_by(vectors, end, total)
     }
   }
@@ -196,7 +175,6 @@ pub proof fn spans_without_first(row: Vector, vectors: [Vector], point: [Int]) {
     product_of_spanned(row, vectors[1..], moved(point, -multiple.value, first))
     product_of_moved(row, point, -multiple.value, first)
     prove multiple.value == 0
-    prove moved(point, 0, first) == point
   }
 }
 
@@ -206,7 +184,6 @@ pub proof fn entry_of_spanned(vectors: [Vector], point: [Int], i: Int) {
   decreases vectors.size
   claim point[i] == 0
 
-  has_first_multiple(vectors, point)
   if vectors.size > 0 {
     first = values(vectors[0])
     prove every multiple: Multiple {

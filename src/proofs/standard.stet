@@ -146,7 +146,7 @@ proof fn numerator_divides(a: [Int], p: Int, b: [Int], q: Int) {
   }
 }
 
-pub proof fn multiple_divides(number: Int, divisor: Int, quotient: Int) {
+proof fn multiple_divides(number: Int, divisor: Int, quotient: Int) {
   require divisor > 0, number == divisor * quotient
   claim number % divisor == 0
 }
@@ -161,13 +161,8 @@ pub proof fn only_units_divide(charges: [Int], limit: Int, factor: Int, quotient
 
   divisor = max(factor, -factor)
   if divisor > Int.max_value() {
-    prove every i in 0..charges.size { quotients[i] == 0 }
     prove divides_all(2, charges)
   } else if divisor > 1 {
-    prove every i in 0..charges.size { charges[i] % divisor == 0 } by {
-      multiple_divides(charges[i], divisor, if factor > 0 { quotients[i] } else { -quotients[i] })
-    }
-
     prove divides_all(divisor, charges)
   }
 }

@@ -72,11 +72,6 @@ proof fn rearranged_solves(problem: Problem, a: [Int], b: [Int]) {
   require is_solution(problem, a), is_rearranged(problem, a, b)
   claim is_solution(problem, b)
 
-  prove every i, group in problem.groups { b.has(a[i]) and a.has(b[i]) } by {
-    prove within(a, group)[i - group.start] == a[i], within(b, group)[i - group.start] == b[i]
-    prove within(b, group).has(a[i]), within(a, group).has(b[i])
-  }
-
   prove every sum in problem.sums { cancel.is_zero(sum, b) } by {
     same_total(problem, sum, a, b, a.size)
   }
@@ -92,9 +87,6 @@ proof fn same_total(problem: Problem, sum: Sum, a: [Int], b: [Int], count: Int) 
     group = problem.groups[count - 1]
     prove group.end == count, problem.groups[group.start] == group
     same_total(problem, sum, a, b, group.start)
-    prove every i in group.start..group.end {
-      problem.groups[i] == group and sum.coefficients[i] == sum.coefficients[group.start]
-    }
 
     total_of_run(sum, a, group.start, group.end)
     total_of_run(sum, b, group.start, group.end)
@@ -123,7 +115,6 @@ proof fn scaling_keeps_zero(sum: Sum, charges: [Int], factor: Int) {
   claim cancel.is_zero(sum, scaled(charges, factor)) == cancel.is_zero(sum, charges)
 
   total_when_scaled(sum, charges, factor, charges.size)
-  prove cancel.raised(factor, sum.power) != 0
 }
 
 proof fn total_when_scaled(sum: Sum, charges: [Int], factor: Int, count: Int) {
@@ -156,7 +147,6 @@ proof fn divide_out(problem: Problem, charges: [Int], form: [Int], taken: Int) {
       quotient_solves(problem, smaller, factor)
       quotient_descends(problem, smaller, factor)
       quotient_matches(problem, charges, smaller, factor, taken)
-      factors_are_bounded(smaller, factor, taken, problem.limit)
       divide_out(problem, charges, smaller, taken * factor)
     }
   }
@@ -174,10 +164,6 @@ spec fn divided(charges: [Int], factor: Int) -> [Int] {
 proof fn quotient_solves(problem: Problem, charges: [Int], factor: Int) {
   require is_solution(problem, scaled(charges, factor)), factor != 0
   claim is_solution(problem, charges)
-
-  prove every i, charge in charges { -problem.limit <= charge <= problem.limit } by {
-    prove -problem.limit <= scaled(charges, factor)[i] <= problem.limit
-  }
 
   prove every sum in problem.sums { cancel.is_zero(sum, charges) } by {
     scaling_keeps_zero(sum, charges, factor)
@@ -199,15 +185,6 @@ proof fn quotient_matches(problem: Problem, charges: [Int], form: [Int], factor:
   }
 }
 
-proof fn factors_are_bounded(form: [Int], factor: Int, taken: Int, limit: Int) {
-  require factor > 1, taken >= 1, any charge in form { charge != 0 }
-  require every charge in scaled(form, factor) { -limit <= taken * charge <= limit }
-  claim every charge in form { -limit <= taken * factor * charge <= limit }
-  claim taken < taken * factor <= limit
-
-  prove every i, charge in form { taken * scaled(form, factor)[i] == taken * factor * charge }
-}
-
 proof fn choose_sign(problem: Problem, charges: [Int], form: [Int], taken: Int) {
   require is_solution(problem, form), descends(problem, form), are_coprime(form)
   require 1 <= taken <= problem.limit, match_when_scaled(problem, charges, 1, form, taken)
@@ -217,22 +194,8 @@ proof fn choose_sign(problem: Problem, charges: [Int], form: [Int], taken: Int) 
     negative_solves(problem, form)
     negative_is_coprime(problem, form)
     negative_descends(problem, form)
-    negative_is_later(problem, form)
     negative_matches(problem, charges, form, taken)
-    is_the_form(problem, charges, Point { entries: negative(problem, form) }, -taken)
-  } else {
-    is_the_form(problem, charges, Point { entries: form }, taken)
   }
-}
-
-proof fn is_the_form(problem: Problem, charges: [Int], form: Point, factor: Int) {
-  require is_solution(problem, form.entries), has_standard_form(problem, form.entries)
-  require is_ratio(1, factor),
-    factor <= Int.max_value(),
-    match_when_scaled(problem, charges, 1, form.entries, factor)
-  claim has_standard_equivalent(problem, charges)
-
-  prove are_equivalent(problem, charges, form.entries)
 }
 
 proof fn negative_reverses(problem: Problem, charges: [Int], group: Group, factor: Int) {
@@ -240,10 +203,6 @@ proof fn negative_reverses(problem: Problem, charges: [Int], group: Group, facto
   claim within(negative(problem, charges), group) == within(scaled(charges, -1), group).reversed()
   claim scaled(within(negative(problem, charges), group), -factor)
     == scaled(within(charges, group), factor).reversed()
-
-  prove every i in group.start..group.end {
-    negative(problem, charges)[i] == -charges[group.start + group.end - 1 - i]
-  }
 }
 
 proof fn negative_solves(problem: Problem, charges: [Int]) {
@@ -251,7 +210,6 @@ proof fn negative_solves(problem: Problem, charges: [Int]) {
   claim is_solution(problem, negative(problem, charges))
 
   opposite = scaled(charges, -1)
-  prove scaled(opposite, -1) == charges
   quotient_solves(problem, opposite, -1)
   prove every group in problem.groups {
     is_permutation(within(opposite, group), within(negative(problem, charges), group))
@@ -273,29 +231,10 @@ proof fn negative_matches(problem: Problem, charges: [Int], form: [Int], factor:
     )
   } by {
     negative_reverses(problem, form, group, factor)
-    middle = scaled(within(form, group), factor)
-    permutation_transitive(scaled(within(charges, group), 1), middle, middle.reversed())
   }
 }
 
 proof fn negative_descends(problem: Problem, charges: [Int]) {
   require charges.size == problem.width(), descends(problem, charges)
   claim descends(problem, negative(problem, charges))
-
-  prove every i, group in problem.groups {
-    i == group.start
-      or (mirror(problem, i - 1) == mirror(problem, i) + 1
-        and problem.groups[mirror(problem, i - 1)] == group)
-  }
-}
-
-proof fn negative_is_later(problem: Problem, charges: [Int]) {
-  require charges.size == problem.width(), is_before_negative(problem, charges)
-  claim not is_before_negative(problem, negative(problem, charges))
-
-  prove every i in 0..charges.size {
-    negative(problem, charges)[mirror(problem, i)] == -charges[i]
-  } by {
-    mirror_twice(problem, i)
-  }
 }

@@ -11,24 +11,6 @@ spec fn is_common_denominator(common: Int, terms: [Term]) -> Bool {
   common > 0 and every term in terms { common % term.denominator == 0 }
 }
 
-proof fn one_more_denominator(common: Int, terms: [Term], done: Int, shared: Int) {
-  require 0 <= done < terms.size, is_common_denominator(common, terms[..done])
-  require shared > 0,
-    terms[done].denominator % shared == 0,
-    (common % terms[done].denominator) % shared == 0
-  claim is_common_denominator(common * (terms[done].denominator / shared), terms[..done + 1])
-
-  denominator = Int(terms[done].denominator)
-  missing = denominator / shared
-  quotient = common / denominator * missing + common % denominator / shared
-  prove denominator == missing * shared, missing > 0
-  prove common == quotient * shared
-  multiple_divides(common * missing, denominator, quotient)
-  prove every term in terms[..done] { common * missing % term.denominator == 0 } by {
-    multiple_divides(common * missing, term.denominator, common / term.denominator * missing)
-  }
-}
-
 proof fn alike_if_interchangeable(
   particles: [Particle],
   sums: [WrittenSum],
@@ -41,7 +23,6 @@ proof fn alike_if_interchangeable(
   require 0 <= a < particles.size, 0 <= b < particles.size
   claim problem.are_alike(particles, whole_sums, a, b) == are_interchangeable(particles, sums, a, b)
 
-  unfold problem.are_alike(particles, whole_sums, a, b)
   if particles[a].multiplicity == particles[b].multiplicity {
     prove every s, sum in sums {
       (whole_sums[s].coefficients.get(a) == whole_sums[s].coefficients.get(b))
@@ -65,7 +46,6 @@ proof fn same_coefficient(sum: WrittenSum, whole: Sum, particles: [Particle], a:
       (first.value() == second.value()) == sum.weight(a).is_same_as(sum.weight(b))
     }
   } by {
-    prove range_list(0, particles.size)[a] == a, range_list(0, particles.size)[b] == b
     same_product(
       first.value(),
       sum.weight(a),
@@ -83,7 +63,4 @@ proof fn same_product(x: Int, a: Fraction, y: Int, b: Fraction, factor: Int) {
     a.denominator > 0,
     b.denominator > 0
   claim (x == y) == a.is_same_as(b)
-
-  prove (x - y) * (a.denominator * b.denominator)
-    == factor * (a.numerator * b.denominator - b.numerator * a.denominator)
 }
