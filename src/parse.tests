@@ -23,6 +23,13 @@ test "reads particles, weights and a limit" {
   ]
 }
 
+test "a term goes to the particle with just that name" {
+  text = "particle ab\nparticle a\nparticle abc\nparticle A\nsum cubes: 4 A + 3 abc + 2 a + ab"
+  problem = read_problem(text, 1)
+  expect problem.names == ["ab", "a", "abc", "A"]
+  expect problem.sums == [sum_of(:cubes, [1, 2, 3, 4])]
+}
+
 test "a limit that's passed in replaces the file's, or supplies it" {
   text = "particle x copies 5\nsum charges\nsum cubes\n" + each("", "limit 3")
   expect read_problem(text, 9) == fermions(5, 9)
