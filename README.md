@@ -60,19 +60,33 @@ catalog is held in memory. On four cores:
 
 ## What's proved and what's tested
 
-**Proved:**
-- The test of whether an assignment makes a sum zero is exact, however large the numbers.
-- No two different assignments in the form that's printed are related by a factor and by swaps within
-  the groups of interchangeable particles.
-- The root finder returns the least integer root in its range, and finds none only if there's none.
+The proofs begin with the particles, terms and limit that the parser has read, and end with the
+answer that's handed over to be printed. They're about runs that finish, and rely on the claims of
+Stet's own libraries, such as its big integers. `stet prove --list-claims` lists the claims.
+
+**Proved of the problem that's solved** (`to_problem` in src/written.stet):
+- It has one charge for each copy of each particle, under that copy's name, and the limit you gave.
+- Each of its sums is yours, with your weights, fractions and multiplicities, times a positive number.
+- Two charges may be swapped just if their particles have the same multiplicity and the same weight in
+  every sum.
+
+**Proved of its answer** (`solve` in src/solve.stet):
+- It's "nothing of any size" exactly when only zeros cancel the linear sums, however large the charges.
+- Otherwise no assignment is missing. If charges within the limit cancel every sum and aren't all zero,
+  then a common factor and swaps turn them into a listed assignment. This covers the linear solver, the
+  bounds, the polynomials and their roots, the move to wider integers and the split among the cores.
 
 **Checked on every run,** before anything is printed: each assignment makes every sum zero, is within
-the limit and is in that form, and the catalog is in order of size with no repeats. It's proved that
-the solver returns no catalog that breaks these rules, as it would stop instead.
+the limit and is in one standard form, and the catalog is in order of size with no repeats. The program
+stops if that fails. It's proved that the check is exact, however large the numbers, and that no two
+different assignments in that form are related by a factor and swaps.
 
 **Only tested:**
-- That no assignment within the limit is missing. The search is compared with a model that tries
-  everything on small problems, and with known counts for three families of the Standard Model.
-- That it says there's nothing of any size just when the linear sums allow nothing.
-- Reading the file, applying multiplicities, deciding which particles are interchangeable, and
-  printing the table.
+- Reading the file's text into particles and terms, the options, the exit codes and printing.
+- That a run finishes: the search ends, and neither it nor the check stops the program.
+- The order of the columns, and of assignments that have the same size.
+
+The tests write out random problems, and compare the printed table with a model that tries every
+assignment. They draw copies, fractions and sums with no terms, from two charges with a limit of up to
+400 to nine with a limit of 1. The built program is also run on larger problems with known answers,
+such as three families of the Standard Model.
