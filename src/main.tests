@@ -30,6 +30,14 @@ test "prints a catalog for a file or for standard input" with scenarios {
   })
 }
 
+test "a comment doesn't hide the sum on the next line" with scenarios {
+  problem = "particle x copies 2  # a pair" + each("\n", "\r", "\u{2028}") + "sum charges"
+  with_tool(() => {
+    expect run_command("- -l 1", input: problem)
+      == printed("1 assignment with charges from -1 to 1:\nsize  x.1  x.2\n   1    1   -1")
+  })
+}
+
 test "an empty search is empty only within the limit" with scenarios {
   problem = "particle a\nparticle b multiplicity 10\nsum charges"
   with_tool(() => {
