@@ -109,7 +109,20 @@ fn Question.written(self, edit rng: Rng) -> Text {
   }
 
   lines.insert(rng.below(lines.size + 1), "limit {@limit}")
-  lines.join("\n")
+  lines.map(line => line + drawn_gap(edit rng)).join("")
+}
+
+// What may come between two lines: comments and blank lines, ended by any of the line breaks that
+// Unicode calls mandatory.
+fn drawn_gap(edit rng: Rng) -> Text {
+  comments = ["", " ", "#", " # sum squares", "\t# ν's \"weight\" # 1/2 \\"]
+  breaks = ["\n", "\r\n", "\r", "\u{b}", "\u{c}", "\u{85}", "\u{2028}", "\u{2029}"]
+  var gap = ""
+  for _ in 0..=rng.below(2) {
+    gap += comments[rng.below(comments.size)] + breaks[rng.below(breaks.size)]
+  }
+
+  gap
 }
 
 fn written_terms(weights: [Fraction], edit rng: Rng) -> Text {

@@ -61,6 +61,20 @@ test "a mistake is reported where it is" {
     == Mistake { place: scan.Position { line: 2, column }, message }
 }
 
+test "a comment runs to a line break, and no other character ends it" {
+  for code in 0..0x3000 {
+    c = Char.of(u32(code)) else panic("it's below the surrogates")
+    is_break = code is 0xa..=0xd | 0x85 | 0x2028 | 0x2029
+    expect read_problem("particle a #{c}sum cubes", 1).sums.size == Int(is_break)
+  }
+}
+
+test "each line break counts as one line" {
+  ending = each("\n", "\r\n", "\r", "\u{2028}")
+  expect mistake_in("particle a{ending}{ending}limit 0")?.place
+    == scan.Position { line: 3, column: 7 }
+}
+
 test "a file needs a particle and one limit" {
   expect mistake_in("limit 1")?.message == "there are no particles"
   expect mistake_in("particle a")?.message == "there's no limit: add a line such as `limit 10`"
