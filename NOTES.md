@@ -28,5 +28,7 @@
 - Assignments with zero charges or opposite pairs are listed like any others.
 - A name is a letter of any alphabet, and then letters, digits, `_` or `'`. Case matters. A sum may
   name a particle once, and only below the line that lists it.
+- A line, and any comment on it, ends at LF, CR LF, CR, or another of Unicode's line breaks: VT, FF,
+  NEL, U+2028 or U+2029.
 - A sum with no terms also covers particles that are listed below it.
 - Each number in a file has to be below 2^63. What's computed from them has no limit.

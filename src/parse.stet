@@ -15,7 +15,7 @@ const digits = ascii_set("0123456789")
 // `limit`, if there is one, takes the place of the file's.
 pub fn read_problem(text: Str, limit: Positive? = none) -> Problem {
   var draft = Draft {}
-  for index, line in text.trim_prefix("\u{feff}").lines() {
+  for index, line in lines(text.trim_prefix("\u{feff}")) {
     draft.read_line(line) catch e {
       fail Mistake {
         place: scan.Position { line: index + 1, column: e.column },
@@ -28,6 +28,15 @@ pub fn read_problem(text: Str, limit: Positive? = none) -> Problem {
   chosen =
     limit else draft.limit else fail missing("there's no limit: add a line such as `limit 10`")
   written.to_problem(draft.particles, draft.sums, chosen)
+}
+
+// Splits at each of Unicode's line breaks, so that a comment can't hide what's shown below it.
+fn lines(text: Str) -> List<Str> {
+  text.lines().flat_map(line => unicode.split_where(line, is_line_break))
+}
+
+fn is_line_break(c: Char) -> Bool {
+  c is '\n' | '\r' | '\u{b}' | '\u{c}' | '\u{85}' | '\u{2028}' | '\u{2029}'
 }
 
 fn missing(message: Str) -> Mistake { Mistake { place: none, message } }
