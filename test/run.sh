@@ -47,3 +47,12 @@ for limit in 255 256 257 512; do
   rows=$(($(wc -l < out) - 2))
   [ $rows -eq "$count" ] || { echo "expected $count rows at limit $limit, not $rows"; exit 1; }
 done
+
+# A chain of 600 particles, each opposite to the next, is settled by its linear sums in seconds.
+awk 'BEGIN {
+  for (i = 1; i <= 600; i++) print "particle p" i
+  for (i = 1; i < 600; i++) print "sum charges: p" i " + p" (i + 1)
+}' > chain
+timeout 40 "$PROGRAM" chain --limit 10 > out || { echo "the chain failed, or took over 40 s"; exit 1; }
+expect_line '1 assignment with charges from -10 to 10:'
+expect_line "$(awk 'BEGIN { printf "1"; for (i = 0; i < 300; i++) printf " 1 -1" }')"
