@@ -165,7 +165,12 @@ fn shorten(edit basis: List<Vector>) {
       spec before = basis
       division = basis[earlier][lead].div_rem_truncated(basis[later][lead])
         else panic("a leading entry isn't zero")
-      subtract(edit basis[earlier], division.quotient, basis[later])
+
+      // Passing the two vectors directly would copy the later one each time.
+      basis.edit_two(earlier, later, (vector, other) => {
+        subtract(edit vector, division.quotient, other)
+      })
+
       proof sheared(basis, before, earlier, -division.quotient.value(), later, old basis, width)
       proof keeps_start(basis[earlier], before[earlier], -division.quotient.value(), before[later])
     }
