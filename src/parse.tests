@@ -47,6 +47,7 @@ test "a mistake is reported where it is" {
     ("particle b 3", 12, "expected `multiplicity` or `copies`"),
     ("particle b multiplicity 0", 25, "expected 1 or more"),
     ("particle b copies 2 copies 2", 21, "`copies` is given twice"),
+    ("particle b multiplicity 2 multiplicity 3", 27, "`multiplicity` is given twice"),
     ("sum fourths", 5, "expected `charges`, `squares` or `cubes`"),
     ("sum cubes a", 11, "expected `:` before the sum's terms"),
     ("sum cubes:", 11, "expected a particle's name"),

@@ -22,6 +22,10 @@ printf 'particle x copies 3\nsum cubes\n' | "$PROGRAM" - --limit 2000 > out
 expect_line '1 assignment with charges from -2000 to 2000:'
 expect_line '1 1 0 -1'
 
+# Charges from -1 to 1 cancel only in opposite pairs, of which 201 copies can have up to 100.
+printf 'particle x copies 201\nsum charges\nsum cubes\n' | "$PROGRAM" - --limit 1 > out
+expect_line '100 assignments with charges from -1 to 1:'
+
 # The cube root of 2 is irrational. At this limit the cubes outgrow 64 bits.
 printf 'particle a\nparticle b\nsum cubes: a - 2 b\n' | "$PROGRAM" - --limit 3000000 > out
 expect_line "No assignments with charges from -3000000 to 3000000. Larger charges weren't searched."
