@@ -32,3 +32,5 @@
   NEL, U+2028 or U+2029.
 - A sum with no terms also covers particles that are listed below it.
 - Each number in a file has to be below 2^63. What's computed from them has no limit.
+- A problem with n charges, counting copies, is refused as a mistake if 32 n² bytes are more than the
+  memory of the machine or its container, or than `STET_MEMORY` if that's set.

@@ -63,6 +63,16 @@ pub fn kernel(rows: [Vector], width: Size) -> List<Vector> {
   basis
 }
 
+// The least memory that an Integer takes in a list, as measured.
+const entry_bytes = 32
+
+// `kernel` starts from a square of entries, so one that's wider than this can't fit in the memory.
+pub fn max_width(memory_bytes: Int) -> Int {
+  require memory_bytes >= 0
+
+  (memory_bytes / entry_bytes).isqrt()
+}
+
 fn unit_vectors(width: Size) -> List<Vector> {
   claim are_units(result, width)
 

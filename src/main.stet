@@ -2,7 +2,9 @@
 // problem, and with 2 for a wrong option or a file that can't be read.
 import cli
 import io
+import runtime
 import system
+import ./lattice
 import ./parse { Mistake }
 import ./problem { Positive }
 import ./report
@@ -31,7 +33,10 @@ fn main() -> u8 {
   options = cli.read<Options>("charges") catch e { return cli.report(e) }
   bytes = (io.reader_or_stdin(options.file.path()).read_all()) catch e { return complain(2, "{e}") }
   text = bytes.utf8() else return complain(1, "the problem isn't UTF-8 text")
-  problem = parse.read_problem(text, options.limit) catch e { return complain(1, described(e)) }
+  max_charges = lattice.max_width(runtime.read(:memory_limit) else Int.max_value())
+  problem = parse.read_problem(text, options.limit, max_charges) catch e {
+    return complain(1, described(e))
+  }
 
   report.write(problem, solve.solve(problem), line => Console.print(line))
   0

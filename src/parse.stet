@@ -7,14 +7,23 @@ import ./written { Term, WrittenSum }
 // What's wrong with a file. There's no place if something is missing from the whole of it.
 pub data Mistake { place: scan.Position?, message: Text }
 
-// What the lines so far have said.
-type Draft { limit: Positive? = none, particles: List<Particle> = [], sums: List<WrittenSum> = [] }
+// What the lines so far have said, and how many more charges there's room for.
+type Draft {
+  room: Int,
+  limit: Positive? = none,
+  particles: List<Particle> = [],
+  sums: List<WrittenSum> = [],
+}
 
 const digits = ascii_set("0123456789")
 
-// `limit`, if there is one, takes the place of the file's.
-pub fn read_problem(text: Str, limit: Positive? = none) -> Problem {
-  var draft = Draft {}
+// `limit`, if there is one, takes the place of the file's. Each copy counts toward `max_charges`.
+pub fn read_problem(
+  text: Str,
+  limit: Positive? = none,
+  max_charges: Int = Int.max_value(),
+) -> Problem {
+  var draft = Draft { room: max_charges }
   for index, line in lines(text.trim_prefix("\u{feff}")) {
     draft.read_line(line) catch e {
       fail Mistake {
@@ -49,7 +58,15 @@ fn Draft.read_line(edit self, line: Str) {
   match read_word(edit scanner) {
     "limit" if @limit is not none => fail scanner.error_at(start, "the limit is given twice")
     "limit" => @limit = read_positive(edit scanner)
-    "particle" => @particles.push(read_particle(edit scanner, @particles))
+    "particle" => {
+      particle = read_particle(edit scanner, @particles)
+      if particle.copies > @room {
+        fail scanner.error_at(start, "there are too many charges for this machine's memory")
+      }
+
+      @room -= particle.copies
+      @particles.push(particle)
+    }
     "sum" => @sums.push(read_sum(edit scanner, @particles))
     else => fail scanner.error_at(start, "expected `limit`, `particle` or `sum`")
   }

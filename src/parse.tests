@@ -82,6 +82,17 @@ test "a file needs a particle and one limit" {
   expect mistake_in("limit 1\nlimit 1")?.message == "the limit is given twice"
 }
 
+test "charges are refused at the first line that there's no room for" {
+  text = "particle a copies 2 multiplicity 9\nparticle b\nparticle c copies 3"
+  expect read_problem(text, 1, max_charges: 6).width() == 6
+
+  (max_charges, line) = each((1, 1), (2, 2), (3, 3), (5, 3))
+  expect mistake_in(text, max_charges) == Mistake {
+    place: scan.Position { line, column: 1 },
+    message: "there are too many charges for this machine's memory",
+  }
+}
+
 test "a damaged file is read or refused, and never panics" (position: u16, new_byte: u8?) {
   var input = copy every_feature.bytes
   index = Int(position) % input.size
@@ -89,7 +100,7 @@ test "a damaged file is read or refused, and never panics" (position: u16, new_b
   _ = mistake_in(input.utf8_lossy())
 }
 
-fn mistake_in(text: Str) -> Mistake? {
-  _ = read_problem(text) catch mistake { return mistake }
+fn mistake_in(text: Str, max_charges: Int = Int.max_value()) -> Mistake? {
+  _ = read_problem(text, none, max_charges) catch mistake { return mistake }
   none
 }
