@@ -19,11 +19,12 @@ size   Q   u   d   L   e   N
 An assignment's size is the largest magnitude of its charges. `--limit N` replaces the file's size
 limit, and `-` in place of a file reads standard input. This finds five charges of which none is 0:
 
-    tmp/charges examples/five-fermions.txt --limit 10 | grep -v ' 0 '
+    tmp/charges examples/five-fermions.txt --limit 10 | grep -vw 0
 
 If there's nothing to list, it says that there's nothing within the limit. Only when the linear sums
 alone force every charge to be zero does it say that there's nothing of any size. It exits with 0 for
 any of those answers, 1 for a mistake in the problem, and 2 for a wrong option or an unreadable file.
+If its output can't be written, as on a full disk, it exits with 101, or 141 for a closed pipe.
 
 ## Writing a problem
 
@@ -51,12 +52,14 @@ guessed, but found as an integer root of a polynomial, so list last any particle
 those sums mention. All arithmetic is exact, and moves to wider integers when it has to.
 
 The time grows as a power of the limit, with one factor for each unknown that has to be guessed. The
-catalog is held in memory. On four cores:
+catalog is held in memory until the search ends, so one that outgrows memory gets the run killed with
+nothing printed. A problem whose charges alone couldn't fit, which takes many thousands, is refused.
+On four cores, from the fastest machine that was tried to the slowest:
 
 | Problem | Limit | Assignments | Time | Memory |
 |-|-:|-:|-:|-:|
-| examples/five-fermions.txt | 1000 | 307,838 | 6 s | 45 MB |
-| examples/three-families.txt, with 18 charges | 7 | 1,358,387 | 14 s | 310 MB |
+| examples/five-fermions.txt | 1000 | 307,838 | 6 to 16 s | 45 MB |
+| examples/three-families.txt, with 18 charges | 7 | 1,358,387 | 14 to 33 s | 310 MB |
 
 ## What's proved and what's tested
 
@@ -84,6 +87,7 @@ different assignments in that form are related by a factor and swaps.
 **Only tested:**
 - Reading the file's text into particles and terms, the options, the exit codes and printing.
 - That a run finishes: the search ends, and neither it nor the check stops the program.
+- Speed and memory, and so that the last unknown is found as a root and not by trying every value.
 - The order of the columns, and of assignments that have the same size.
 
 The tests write out random problems, and compare the printed table with a model that tries every
