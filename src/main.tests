@@ -55,6 +55,34 @@ test "linear sums can rule out every size" with scenarios {
   })
 }
 
+test "scalars have columns, and count toward the size and the sign" with scenarios {
+  problem = "limit 1\nscalar S\nparticle x copies 2\nscalar T\nsum charges\n"
+  catalog = """
+    9 assignments with charges from -1 to 1:
+    size   S  x.1  x.2   T
+       1   0    0    0   1
+       1   1    0    0   0
+       1   0    1   -1   0
+       1   1    0    0  -1
+       1   1    0    0   1
+       1   0    1   -1   1
+       1   1    1   -1   0
+       1   1    1   -1  -1
+       1   1    1   -1   1
+    """
+  with_tool(() => { expect run_command("-", input: problem) == printed(catalog) })
+}
+
+test "linear sums can't force a scalar to zero, or name one" with scenarios {
+  problem = "limit 5\nparticle a\nscalar H\nsum charges"
+  with_tool(() => {
+    expect run_command("-", input: problem)
+      == printed("1 assignment with charges from -5 to 5:\nsize   a   H\n   1   0   1")
+    expect run_command("-", input: problem + ": a + H\n")
+      == refused(1, "line 4, column 18: H is a scalar, so it can't be in a sum")
+  })
+}
+
 test "each kind of failure has its message and its exit code" with scenarios {
   with_tool(() => {
     write_file("binary", [u8(0xff)])

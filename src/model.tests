@@ -5,16 +5,18 @@ import ./parse
 import ./report
 import ./solve
 
-type Species { multiplicity: Int = 1, copies: Int = 1 }
+type Species { multiplicity: Int = 1, copies: Int = 1, is_scalar: Bool = false }
 type Fraction { top: Int, bottom: Int = 1 }
+type Term { species: Int, weight: Fraction }
 
 // There's a weight for each species, or none for a sum that lists no terms.
 type Condition { exponent: Int, weights: List<Fraction>? }
 
 type Question { species: List<Species>, conditions: List<Condition> = [], limit: Int }
 
-fn Condition.weight(self, species: Int) -> Fraction {
-  if @weights is some(weights) { weights[species] } else { Fraction { top: 1 } }
+fn Question.weight(self, condition: Condition, species: Int) -> Fraction {
+  if @species[species].is_scalar { return Fraction { top: 0 } }
+  if condition.weights is some(weights) { weights[species] } else { Fraction { top: 1 } }
 }
 
 // The species that each unknown charge belongs to.
@@ -72,6 +74,15 @@ fn Question.plant_solution(edit self, edit rng: Rng) {
   @conditions.push(Condition { exponent, weights })
 }
 
+// Puts a scalar anywhere among the species.
+fn Question.add_scalar(edit self, edit rng: Rng, copies: Int) {
+  at = rng.below(@species.size + 1)
+  @species.insert(at, Species { copies, is_scalar: true })
+  for edit condition in @conditions {
+    if edit condition.weights is some(weights) { weights.insert(at, Fraction { top: 0 }) }
+  }
+}
+
 // Scaling the multiplicities and the weights changes no answer, but a large scale makes the solver
 // use wider integers.
 fn Question.scaled(self, scale: Int) -> Question {
@@ -92,17 +103,22 @@ fn Question.written(self, edit rng: Rng) -> Text {
   for i, species in @species {
     var options = List<Text>()
     for (word, count) in [("multiplicity", species.multiplicity), ("copies", species.copies)] {
+      if species.is_scalar and word == "multiplicity" { continue }
       if count > 1 or rng.below(2) == 0 { options.push(" {word} {count}") }
     }
 
     rng.shuffle(edit options)
-    lines.push("particle p{i}" + options.join(""))
+    keyword = if species.is_scalar { "scalar" } else { "particle" }
+    lines.push("{keyword} p{i}" + options.join(""))
   }
 
   for condition in @conditions {
     heading = "sum " + ["charges", "squares", "cubes"][condition.exponent - 1]
     if condition.weights is some(weights) {
-      lines.push("{heading}: {written_terms(weights, edit rng)}")
+      terms = List
+        .filled_by(weights.size, i => Term { species: i, weight: weights[i] })
+        .filter(term => not @species[term.species].is_scalar)
+      lines.push("{heading}: {written_terms(terms, edit rng)}")
     } else {
       lines.insert(rng.below(lines.size + 1), heading)
     }
@@ -125,9 +141,9 @@ fn drawn_gap(edit rng: Rng) -> Text {
   gap
 }
 
-fn written_terms(weights: [Fraction], edit rng: Rng) -> Text {
+fn written_terms(given: [Term], edit rng: Rng) -> Text {
   var terms = List<Text>()
-  for i, weight in weights {
+  for Term { species, weight } in given {
     is_brief = rng.below(2) == 0
     if is_brief and weight.top == 0 and not terms.is_empty() { continue }
     number = match (weight.top.abs(), weight.bottom) {
@@ -137,7 +153,7 @@ fn written_terms(weights: [Fraction], edit rng: Rng) -> Text {
     }
 
     sign = if weight.top < 0 { "-" } else { "+" }
-    terms.push("{sign} {number} p{i}")
+    terms.push("{sign} {number} p{species}")
   }
 
   rng.shuffle(edit terms)
@@ -147,9 +163,9 @@ fn written_terms(weights: [Fraction], edit rng: Rng) -> Text {
 // What each charge's power is multiplied by, once the sum is multiplied by all its denominators.
 fn Question.factors(self, condition: Condition) -> List<Int> {
   var product = 1
-  for i in 0..@species.size { product *= condition.weight(i).bottom }
+  for i in 0..@species.size { product *= @weight(condition, i).bottom }
   @owners().map(owner => {
-    weight = condition.weight(owner)
+    weight = @weight(condition, owner)
     product / weight.bottom * weight.top * @species[owner].multiplicity
   })
 }
@@ -175,8 +191,9 @@ fn Question.every_solution(self) -> List<List<Int>> {
 }
 
 fn Question.are_alike(self, a: Int, b: Int) -> Bool {
+  if @species[a].is_scalar or @species[b].is_scalar { return a == b }
   @species[a].multiplicity == @species[b].multiplicity and @conditions.all(condition => {
-    (first, second) = (condition.weight(a), condition.weight(b))
+    (first, second) = (@weight(condition, a), @weight(condition, b))
     first.top * second.bottom == second.top * first.bottom
   })
 }
@@ -276,6 +293,28 @@ test "problems with six to nine charges match the model" (seed: u32) {
   condition_count = 1 + rng.below(3)
   var question = drawn_question(edit rng, width, condition_count, limit)
   question.plant_solution(edit rng)
+  question.expect_matches(question.catalog(edit rng))
+}
+
+// Draws a question about two to six charges, of which up to three are scalars'.
+fn drawn_with_scalars(edit rng: Rng) -> Question {
+  width = 2 + rng.below(5)
+  var left = rng.below(min(width, 4))
+  (condition_count, limit) = (rng.below(3), 1 + rng.below([24, 6, 3, 2, 2][width - 2]))
+  var question = drawn_question(edit rng, width - left, condition_count, limit)
+  while left > 0 {
+    copies = 1 + rng.below(left)
+    question.add_scalar(edit rng, copies)
+    left -= copies
+  }
+
+  question
+}
+
+test "problems with scalars match the model" (seed: u32) {
+  set_time_limit(120s)
+  var rng = random.new(seed)
+  question = drawn_with_scalars(edit rng)
   question.expect_matches(question.catalog(edit rng))
 }
 

@@ -55,11 +55,12 @@ fn Draft.read_line(edit self, line: Str) {
   if scanner.skip_to_token() is none { return }
 
   start = scanner.offset()
-  match read_word(edit scanner) {
+  keyword = read_word(edit scanner)
+  match keyword {
     "limit" if @limit is not none => fail scanner.error_at(start, "the limit is given twice")
     "limit" => @limit = read_positive(edit scanner)
-    "particle" => {
-      particle = read_particle(edit scanner, @particles)
+    "particle" | "scalar" => {
+      particle = read_particle(edit scanner, @particles, is_scalar: keyword == "scalar")
       if particle.copies > @room {
         fail scanner.error_at(start, "there are too many charges for this machine's memory")
       }
@@ -68,14 +69,15 @@ fn Draft.read_line(edit self, line: Str) {
       @particles.push(particle)
     }
     "sum" => @sums.push(read_sum(edit scanner, @particles))
-    else => fail scanner.error_at(start, "expected `limit`, `particle` or `sum`")
+    else => fail scanner.error_at(start, "expected `limit`, `particle`, `scalar` or `sum`")
   }
 
   if scanner.skip_to_token() is not none { fail scanner.error("expected the end of the line") }
 }
 
-// NAME [multiplicity N] [copies N], with the last two in either order.
-fn read_particle(edit scanner: Scanner, earlier: [Particle]) -> Particle {
+// NAME [multiplicity N] [copies N], with the last two in either order. A scalar has no
+// multiplicity.
+fn read_particle(edit scanner: Scanner, earlier: [Particle], is_scalar: Bool) -> Particle {
   name_start = token_start(edit scanner)
   name = read_name(edit scanner)
   if earlier.any(particle => particle.name == name) {
@@ -87,14 +89,16 @@ fn read_particle(edit scanner: Scanner, earlier: [Particle]) -> Particle {
     start = scanner.offset()
     word = read_word(edit scanner)
     match word {
+      "multiplicity" if is_scalar => fail scanner.error_at(start, "a scalar has no multiplicity")
       "multiplicity" if multiplicity is none => multiplicity = read_positive(edit scanner)
       "copies" if copies is none => copies = read_positive(edit scanner)
       "multiplicity" | "copies" => fail scanner.error_at(start, "`{word}` is given twice")
+      _ if is_scalar => fail scanner.error_at(start, "expected `copies`")
       else => fail scanner.error_at(start, "expected `multiplicity` or `copies`")
     }
   }
 
-  Particle { name, multiplicity: multiplicity else 1, copies: copies else 1 }
+  Particle { name, multiplicity: multiplicity else 1, copies: copies else 1, is_scalar }
 }
 
 // POWER [: TERM + TERM - TERM ...]
@@ -127,6 +131,10 @@ fn read_term(edit scanner: Scanner, particles: [Particle], earlier: [Term]) -> T
   name = read_name(edit scanner)
   particle = particles.find_where(each => each.name == name)
     else fail scanner.error_at(start, "no particle named {name} is listed above")
+  if particles[particle].is_scalar {
+    fail scanner.error_at(start, "{name} is a scalar, so it can't be in a sum")
+  }
+
   if earlier.any(term => term.particle == particle) {
     fail scanner.error_at(start, "{name} is in this sum twice")
   }

@@ -37,7 +37,7 @@ test "a limit that's passed in replaces the file's, or supplies it" {
 
 test "a mistake is reported where it is" {
   (line, column, message) = each(
-    ("charge a", 1, "expected `limit`, `particle` or `sum`"),
+    ("charge a", 1, "expected `limit`, `particle`, `scalar` or `sum`"),
     ("limit 0", 7, "expected 1 or more"),
     ("limit -1", 7, "expected a whole number"),
     ("limit 1e6", 8, "expected the end of the line"),
@@ -62,6 +62,29 @@ test "a mistake is reported where it is" {
     == Mistake { place: scan.Position { line: 2, column }, message }
 }
 
+test "a sum with no terms leaves out the scalars above and below it" {
+  problem = read_problem("scalar S copies 2\nparticle a multiplicity 3\nsum cubes\nscalar T", 1)
+  expect problem.names == ["S.1", "S.2", "a", "T"]
+  expect problem.sums == [sum_of(:cubes, [0, 0, 3, 0])]
+}
+
+test "a mistake with a scalar is reported where it is" {
+  (line, column, message) = each(
+    ("scalar", 7, "expected a particle's name"),
+    ("scalar a", 8, "there's already a particle named a"),
+    ("scalar H", 8, "there's already a particle named H"),
+    ("particle H", 10, "there's already a particle named H"),
+    ("scalar S multiplicity 1", 10, "a scalar has no multiplicity"),
+    ("scalar S copies 2 multiplicity 2", 19, "a scalar has no multiplicity"),
+    ("scalar S copies 2 copies 2", 19, "`copies` is given twice"),
+    ("scalar S 3", 10, "expected `copies`"),
+    ("sum charges: a + H", 18, "H is a scalar, so it can't be in a sum"),
+    ("sum cubes: 0 H", 14, "H is a scalar, so it can't be in a sum"),
+  )
+  expect mistake_in("particle a\nscalar H\n{line}")
+    == Mistake { place: scan.Position { line: 3, column }, message }
+}
+
 test "a comment runs to a line break, and no other character ends it" {
   for code in 0..0x3000 {
     c = Char.of(u32(code)) else panic("it's below the surrogates")
@@ -83,7 +106,7 @@ test "a file needs a particle and one limit" {
 }
 
 test "charges are refused at the first line that there's no room for" {
-  text = "particle a copies 2 multiplicity 9\nparticle b\nparticle c copies 3"
+  text = "particle a copies 2 multiplicity 9\nparticle b\n{each("particle", "scalar")} c copies 3"
   expect read_problem(text, 1, max_charges: 6).width() == 6
 
   (max_charges, line) = each((1, 1), (2, 2), (3, 3), (5, 3))

@@ -11,8 +11,14 @@ pub type Power = charges | squares | cubes
 // The total of coefficient * charge^power has to be zero. A coefficient includes the multiplicity.
 pub data Sum { power: Power, coefficients: List<Integer> }
 
-// Each copy has a charge of its own, which is shared by `multiplicity` states.
-pub data Particle { name: Text, multiplicity: Positive = 1, copies: Positive = 1 }
+// Each copy has a charge of its own, which is shared by `multiplicity` states. A scalar is in no
+// sum.
+pub data Particle {
+  name: Text,
+  multiplicity: Positive = 1,
+  copies: Positive = 1,
+  is_scalar: Bool = false,
+}
 
 // The positions from `start` up to `end`, whose charges are interchangeable.
 pub data Group { start: Size, end: Size }
@@ -60,11 +66,18 @@ spec fn Particle.names_copy(self, number: Int, name: Str) -> Bool {
   }
 }
 
-// Neither a multiplicity nor any sum tells these two particles apart.
+// The particle is interchangeable only with its own copies.
+pub spec fn stands_alone(particles: [Particle], index: Int) -> Bool {
+  particles.get(index)?.is_scalar == true
+}
+
+// Neither particle stands alone, and neither a multiplicity nor any sum tells them apart. A
+// particle is always like itself.
 pub spec fn are_alike(particles: [Particle], sums: [Sum], a: Int, b: Int) -> Bool {
   opaque
 
-  particles.get(a)?.multiplicity == particles.get(b)?.multiplicity
+  (a == b or not (stands_alone(particles, a) or stands_alone(particles, b)))
+    and particles.get(a)?.multiplicity == particles.get(b)?.multiplicity
     and every sum in sums { sum.coefficients.get(a) == sum.coefficients.get(b) }
 }
 
@@ -171,12 +184,15 @@ fn Particle.name_of_copy(self, number: Int) -> Text {
   if @copies == 1 { @name } else { "{@name}.{number}" }
 }
 
-// Sorts the particles' indexes into sets that neither a multiplicity nor any sum tells apart.
+// All that tells particles apart. One that stands alone has its index here, so no other matches it.
+data Traits { own_index: Int?, multiplicity: Int, coefficients: List<Integer> }
+
+// Sorts the particles' indexes into sets of those that are alike.
 fn interchangeable_sets(particles: [Particle], sums: [Sum]) -> List<List<Int>> {
   claim is_partition(result, particles, sums)
   proved require every sum in sums { sum.coefficients.size == particles.size }
 
-  var sets = Map<(Int, List<Integer>), List<Int>>()
+  var sets = Map<Traits, List<Int>>()
   for i, particle in particles {
     invariant every key, members in sets {
       is_rising(members)
@@ -187,7 +203,12 @@ fn interchangeable_sets(particles: [Particle], sums: [Sum]) -> List<List<Int>> {
       any _, members in sets { members.has(index) }
     }
 
-    traits = (Int(particle.multiplicity), sums.map(sum => sum.coefficients[i]))
+    traits = Traits {
+      own_index: if particle.is_scalar { i } else { none },
+      multiplicity: particle.multiplicity,
+      coefficients: sums.map(sum => sum.coefficients[i]),
+    }
+
     prove has_key(particles, sums, i, traits)
     sets.get_or_insert(traits, []).push(i)
   }

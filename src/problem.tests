@@ -12,6 +12,18 @@ test "copies and particles that no sum tells apart share a group" {
   expect problem.sums[1] == sum_of(:cubes, [4, 4, 4, 5])
 }
 
+test "a scalar shares a group only with its own copies" {
+  particles = [
+    Particle { name: "a" },
+    Particle { name: "S", copies: 2, is_scalar: true },
+    Particle { name: "T", is_scalar: true },
+    Particle { name: "b" },
+  ]
+  problem = Problem(particles, [], 1)
+  expect problem.names == ["a", "b", "S.1", "S.2", "T"]
+  expect spans(problem) == [(0, 2), (0, 2), (2, 4), (2, 4), (4, 5)]
+}
+
 test "a different multiplicity keeps particles apart, even if weights make up for it" {
   particles = [Particle { name: "a", multiplicity: 2 }, Particle { name: "b" }]
   expect spans(Problem(particles, [sum_of(:charges, [2, 2])], 1)) == [(0, 1), (1, 2)]

@@ -13,7 +13,7 @@ pub type Terms = List<Term>
     every i in 0..j { it[i].particle != later.particle }
   }
 
-// A sum with no list of terms is over all the particles.
+// A sum with no list of terms is over all the particles but the scalars.
 pub data WrittenSum { power: Power, terms: Terms? }
 
 spec data Fraction { numerator: Int, denominator: Int }
@@ -22,11 +22,14 @@ spec fn Fraction.is_same_as(self, other: Fraction) -> Bool {
   @numerator * other.denominator == other.numerator * @denominator
 }
 
-spec fn WrittenSum.weight(self, particle: Int) -> Fraction {
+spec fn WrittenSum.weight(self, particles: [Particle], particle: Int) -> Fraction {
   if @terms is some(terms) {
     weight_among(terms, particle)
   } else {
-    Fraction { numerator: 1, denominator: 1 }
+    Fraction {
+      numerator: if particles.get(particle)?.is_scalar == true { 0 } else { 1 },
+      denominator: 1,
+    }
   }
 }
 
@@ -58,15 +61,19 @@ spec fn WrittenSum.scales_to(
         and is_product(
           sum.coefficients[i].value(),
           scale * particles[index].multiplicity,
-          @weight(index),
+          @weight(particles, index),
         )
     }
 }
 
-// The two particles have the same multiplicity, and the same weight in every sum.
+// They're one particle, or else neither is a scalar, and they have the same multiplicity and the
+// same weight in every sum.
 spec fn are_interchangeable(particles: [Particle], sums: [WrittenSum], a: Int, b: Int) -> Bool {
-  particles.get(a)?.multiplicity == particles.get(b)?.multiplicity
-    and every sum in sums { sum.weight(a).is_same_as(sum.weight(b)) }
+  (a == b or not (problem.stands_alone(particles, a) or problem.stands_alone(particles, b)))
+    and particles.get(a)?.multiplicity == particles.get(b)?.multiplicity
+    and every sum in sums {
+      sum.weight(particles, a).is_same_as(sum.weight(particles, b))
+    }
 }
 
 pub fn to_problem(particles: [Particle], sums: [WrittenSum], limit: Positive) -> Problem {
@@ -106,7 +113,7 @@ fn WrittenSum.in_integers(self, particles: [Particle]) -> Sum {
   weights = if @terms is some(terms) {
     whole_weights(terms, common, particles.size)
   } else {
-    List.filled(particles.size, common)
+    particles.map(particle => Integer.from_int(if particle.is_scalar { 0 } else { 1 }))
   }
 
   coefficients = List.filled_by(particles.size, i => weights[i].mul_int(particles[i].multiplicity))

@@ -26,32 +26,29 @@ spec fn is_partition(sets: [List<Int>], particles: [Particle], sums: [Sum]) -> B
     }
 }
 
-spec fn has_key(particles: [Particle], sums: [Sum], index: Int, key: (Int, List<Integer>)) -> Bool {
+spec fn has_key(particles: [Particle], sums: [Sum], index: Int, key: Traits) -> Bool {
   opaque
 
   0 <= index < particles.size
-    and key.0 == particles[index].multiplicity
-    and key.1.size == sums.size
-    and every s, sum in sums { sum.coefficients.get(index) == key.1[s] }
+    and key.own_index == (if stands_alone(particles, index) { index } else { none })
+    and key.multiplicity == particles[index].multiplicity
+    and key.coefficients.size == sums.size
+    and every s, sum in sums { sum.coefficients.get(index) == key.coefficients[s] }
 }
 
 proof fn alike_if_keys_match(
   particles: [Particle],
   sums: [Sum],
   a: Int,
-  a_key: (Int, List<Integer>),
+  a_key: Traits,
   b: Int,
-  b_key: (Int, List<Integer>),
+  b_key: Traits,
 ) {
   require has_key(particles, sums, a, a_key), has_key(particles, sums, b, b_key)
   claim are_alike(particles, sums, a, b) == (a_key == b_key)
 }
 
-proof fn keys_partition(
-  sets: Map<(Int, List<Integer>), List<Int>>,
-  particles: [Particle],
-  sums: [Sum],
-) {
+proof fn keys_partition(sets: Map<Traits, List<Int>>, particles: [Particle], sums: [Sum]) {
   require every key, members in sets {
     is_rising(members) and every member in members {
       0 <= member < particles.size and has_key(particles, sums, member, key)

@@ -26,7 +26,7 @@ proof fn alike_if_interchangeable(
   if particles[a].multiplicity == particles[b].multiplicity {
     prove every s, sum in sums {
       (whole_sums[s].coefficients.get(a) == whole_sums[s].coefficients.get(b))
-        == sum.weight(a).is_same_as(sum.weight(b))
+        == sum.weight(particles, a).is_same_as(sum.weight(particles, b))
     } by {
       same_coefficient(sum, whole_sums[s], particles, a, b)
     }
@@ -37,20 +37,21 @@ proof fn same_coefficient(sum: WrittenSum, whole: Sum, particles: [Particle], a:
   require sum.has_whole_form(whole, particles), 0 <= a < particles.size, 0 <= b < particles.size
   require particles[a].multiplicity == particles[b].multiplicity
   claim (whole.coefficients.get(a) == whole.coefficients.get(b))
-    == sum.weight(a).is_same_as(sum.weight(b))
+    == sum.weight(particles, a).is_same_as(sum.weight(particles, b))
 
   (first, second) = (whole.coefficients[a], whole.coefficients[b])
   first.equals_by_value(second)
   prove every scale: Multiple {
     if sum.scales_to(whole, scale.value, particles, range_list(0, particles.size)) {
-      (first.value() == second.value()) == sum.weight(a).is_same_as(sum.weight(b))
+      (first.value() == second.value())
+        == sum.weight(particles, a).is_same_as(sum.weight(particles, b))
     }
   } by {
     same_product(
       first.value(),
-      sum.weight(a),
+      sum.weight(particles, a),
       second.value(),
-      sum.weight(b),
+      sum.weight(particles, b),
       scale.value * particles[a].multiplicity,
     )
   }
