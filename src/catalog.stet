@@ -28,10 +28,11 @@ pub spec fn is_sound(problem: Problem, entries: [Entry]) -> Bool {
   }
 }
 
-// Every solution within the limit, in any form, is equivalent to an entry.
+// Every solution within the limit that meets the couplings, in any form, is equivalent to an entry.
 pub spec fn is_complete(problem: Problem, entries: [Entry]) -> Bool {
   every solution: Point {
-    if cancel.is_solution(problem, solution.entries) {
+    if cancel.is_solution(problem, solution.entries)
+        and problem.has_couplings_met(solution.entries) {
       has_equivalent(problem, entries, solution.entries)
     }
   }
@@ -51,11 +52,13 @@ pub spec fn has_every_answer(problem: Problem, entries: [Entry]) -> Bool {
   }
 }
 
-// The charges are within the limit, cancel every sum, and are in standard form.
+// The charges are within the limit, cancel every sum, meet every coupling, and are in standard
+// form.
 pub spec fn is_answer(problem: Problem, charges: [Int]) -> Bool {
   charges.size == problem.width()
     and every charge in charges { -problem.limit <= charge <= problem.limit }
     and every sum in problem.sums { cancel.is_zero(sum, charges) }
+    and problem.has_couplings_met(charges)
     and standard.has_standard_form(problem, charges)
 }
 
@@ -99,6 +102,7 @@ fn passes(problem: Problem, charges: [Int]) -> Bool {
   charges.size == problem.width()
     and charges.all(charge => -problem.limit <= charge <= problem.limit)
     and problem.sums.all(sum => cancel.cancels(sum, charges))
+    and problem.couplings_accept(charges)
     and standard.is_standard(problem, charges)
 }
 
@@ -107,7 +111,8 @@ pub proof fn answers_are_enough(problem: Problem, entries: [Entry]) {
   claim is_complete(problem, entries)
 
   prove every solution: Point {
-    if cancel.is_solution(problem, solution.entries) {
+    if cancel.is_solution(problem, solution.entries)
+        and problem.has_couplings_met(solution.entries) {
       has_equivalent(problem, entries, solution.entries)
     }
   } by {

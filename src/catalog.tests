@@ -1,4 +1,4 @@
-import ./samples { fermions }
+import ./samples { coupling_of, fermions }
 
 test "entries are ordered by their largest charge, and then by their total" {
   found: List<List<Int>> = [
@@ -19,4 +19,12 @@ test "the check refuses each kind of wrong answer" {
   expect not passes(fermions(5, 9), [6, 0, -3, -4, -5])
   expect not passes(fermions(5, 9), [2, 0, 0, 0, -2])
   expect not passes(fermions(5, 9), [1, -1])
+}
+
+test "the check refuses an answer that misses a coupling" {
+  (chiral, paired) = ([9, 5, 1, -7, -8], [9, 1, 0, -1, -9])
+  forbidding = fermions(5, 9, [coupling_of(:forbid, [0, 0])])
+  expect passes(forbidding, chiral) and not passes(forbidding, paired)
+  allowing = fermions(5, 9, [coupling_of(:allow, [0, 0])])
+  expect passes(allowing, paired) and not passes(allowing, chiral)
 }

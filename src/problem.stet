@@ -1,5 +1,6 @@
 // The question that a physicist asks, with a position for each unknown charge.
 import big { Integer }
+import ./coupling { Coupling }
 
 part proofs/problem
 
@@ -24,12 +25,13 @@ pub data Particle {
 pub data Group { start: Size, end: Size }
 
 // `particle_at`, `names` and `groups` have an item for each position, so a group of three is there
-// three times. No sum tells a group's positions apart.
+// three times. No sum or coupling tells a group's positions apart.
 pub data Problem {
   particle_at: List<Int>,
   names: List<Text>,
   groups: List<Group>,
   sums: List<Sum>,
+  couplings: List<Coupling>,
   limit: Positive,
 }
   where particle_at.size == groups.size,
@@ -41,7 +43,17 @@ pub data Problem {
     },
     every sum in sums {
       every i, group in groups { sum.coefficients[i] == sum.coefficients[group.start] }
+    },
+    every i, group in groups {
+      particle_at[i] == particle_at[group.start]
+        or not (is_coupled(couplings, particle_at[i])
+          or is_coupled(couplings, particle_at[group.start]))
     }
+
+// Some coupling names the particle.
+pub fn is_coupled(couplings: [Coupling], particle: Int) -> Bool {
+  couplings.any(each => each.legs.any(leg => leg.particle == particle))
+}
 
 // Each copy of each particle has one position, which bears its name, and there are no others.
 pub spec fn Problem.has_positions_for(self, particles: [Particle]) -> Bool {
@@ -67,25 +79,36 @@ spec fn Particle.names_copy(self, number: Int, name: Str) -> Bool {
 }
 
 // The particle is interchangeable only with its own copies.
-pub spec fn stands_alone(particles: [Particle], index: Int) -> Bool {
-  particles.get(index)?.is_scalar == true
+pub spec fn stands_alone(particles: [Particle], couplings: [Coupling], index: Int) -> Bool {
+  particles.get(index)?.is_scalar == true or is_coupled(couplings, index)
 }
 
 // Neither particle stands alone, and neither a multiplicity nor any sum tells them apart. A
 // particle is always like itself.
-pub spec fn are_alike(particles: [Particle], sums: [Sum], a: Int, b: Int) -> Bool {
+pub spec fn are_alike(
+  particles: [Particle],
+  sums: [Sum],
+  couplings: [Coupling],
+  a: Int,
+  b: Int,
+) -> Bool {
   opaque
 
-  (a == b or not (stands_alone(particles, a) or stands_alone(particles, b)))
+  (a == b or not (stands_alone(particles, couplings, a) or stands_alone(particles, couplings, b)))
     and particles.get(a)?.multiplicity == particles.get(b)?.multiplicity
     and every sum in sums { sum.coefficients.get(a) == sum.coefficients.get(b) }
 }
 
 // Gives each copy of a particle a position, with interchangeable ones side by side. Each of the
 // sums has a coefficient for each particle.
-pub fn Problem.new(particles: [Particle], sums: [Sum], limit: Positive) -> Problem {
+pub fn Problem.new(
+  particles: [Particle],
+  sums: [Sum],
+  limit: Positive,
+  couplings: [Coupling] = [],
+) -> Problem {
   require every sum in sums { sum.coefficients.size == particles.size }
-  claim result.limit == limit, result.has_positions_for(particles)
+  claim result.limit == limit, result.couplings == couplings, result.has_positions_for(particles)
 
   // Each position has its particle's coefficients.
   claim result.sums.size == sums.size and every s, sum in result.sums {
@@ -97,12 +120,12 @@ pub fn Problem.new(particles: [Particle], sums: [Sum], limit: Positive) -> Probl
   // Two positions share a group just if their particles are alike.
   claim every i, a in result.particle_at {
     every j, b in result.particle_at {
-      (result.groups[i] == result.groups[j]) == are_alike(particles, sums, a, b)
+      (result.groups[i] == result.groups[j]) == are_alike(particles, sums, couplings, a, b)
     }
   }
 
   var names = List<Text>(), groups = List<Group>(), particle_at = List<Int>()
-  sets = interchangeable_sets(particles, sums)
+  sets = interchangeable_sets(particles, sums, couplings)
   for done, members in sets {
     invariant are_names_of(names, particle_at, particles), groups.size == names.size
     invariant every index, particle in particles {
@@ -117,7 +140,8 @@ pub fn Problem.new(particles: [Particle], sums: [Sum], limit: Positive) -> Probl
     prove every index in earlier { is_in_any(sets[..done], index) }
     prove every a in earlier {
       every b in members {
-        not are_alike(particles, sums, a, b) and not are_alike(particles, sums, b, a)
+        not are_alike(particles, sums, couplings, a, b)
+          and not are_alike(particles, sums, couplings, b, a)
       }
     }
 
@@ -130,7 +154,7 @@ pub fn Problem.new(particles: [Particle], sums: [Sum], limit: Positive) -> Probl
     coefficients: particle_at.map(i => sum.coefficients[i]),
   })
 
-  Problem { particle_at, names, groups, sums: expanded, limit }
+  Problem { particle_at, names, groups, sums: expanded, couplings, limit }
 }
 
 // Adds a position for each copy of each member.
@@ -188,15 +212,20 @@ fn Particle.name_of_copy(self, number: Int) -> Text {
 data Traits { own_index: Int?, multiplicity: Int, coefficients: List<Integer> }
 
 // Sorts the particles' indexes into sets of those that are alike.
-fn interchangeable_sets(particles: [Particle], sums: [Sum]) -> List<List<Int>> {
-  claim is_partition(result, particles, sums)
+fn interchangeable_sets(
+  particles: [Particle],
+  sums: [Sum],
+  couplings: [Coupling],
+) -> List<List<Int>> {
+  claim is_partition(result, particles, sums, couplings)
   proved require every sum in sums { sum.coefficients.size == particles.size }
 
   var sets = Map<Traits, List<Int>>()
   for i, particle in particles {
     invariant every key, members in sets {
-      is_rising(members)
-        and every member in members { 0 <= member < i and has_key(particles, sums, member, key) }
+      is_rising(members) and every member in members {
+        0 <= member < i and has_key(particles, sums, couplings, member, key)
+      }
     }
 
     invariant every index in 0..i {
@@ -204,17 +233,30 @@ fn interchangeable_sets(particles: [Particle], sums: [Sum]) -> List<List<Int>> {
     }
 
     traits = Traits {
-      own_index: if particle.is_scalar { i } else { none },
+      own_index: if particle.is_scalar or is_coupled(couplings, i) { i } else { none },
       multiplicity: particle.multiplicity,
       coefficients: sums.map(sum => sum.coefficients[i]),
     }
 
-    prove has_key(particles, sums, i, traits)
+    prove has_key(particles, sums, couplings, i, traits)
     sets.get_or_insert(traits, []).push(i)
   }
 
-  proof keys_partition(sets, particles, sums)
+  proof keys_partition(sets, particles, sums, couplings)
   sets.values()
+}
+
+pub spec fn Problem.has_couplings_met(self, charges: [Int]) -> Bool {
+  opaque
+
+  every each in @couplings { each.is_met(@particle_at, charges) }
+}
+
+pub fn Problem.couplings_accept(self, charges: [Int]) -> Bool {
+  require charges.size == @width()
+  claim result == @has_couplings_met(charges)
+
+  @couplings.all(each => each.accepts(@particle_at, charges))
 }
 
 // The number of unknown charges.

@@ -1,4 +1,4 @@
-import ./samples { sum_of }
+import ./samples { coupling_of, sum_of }
 
 fn spans(problem: Problem) -> List<(Int, Int)> {
   problem.groups.map(group => (Int(group.start), Int(group.end)))
@@ -21,6 +21,18 @@ test "a scalar shares a group only with its own copies" {
   ]
   problem = Problem(particles, [], 1)
   expect problem.names == ["a", "b", "S.1", "S.2", "T"]
+  expect spans(problem) == [(0, 2), (0, 2), (2, 4), (2, 4), (4, 5)]
+}
+
+test "a particle that a coupling names shares a group only with its own copies" {
+  particles = [
+    Particle { name: "a" },
+    Particle { name: "b", copies: 2 },
+    Particle { name: "c" },
+    Particle { name: "d" },
+  ]
+  problem = Problem(particles, [], 1, [coupling_of(each(:allow, :forbid), [1, 2])])
+  expect problem.names == ["a", "d", "b.1", "b.2", "c"]
   expect spans(problem) == [(0, 2), (0, 2), (2, 4), (2, 4), (4, 5)]
 }
 

@@ -24,8 +24,9 @@ spec fn has_every_answer(found: [List<Int>], problem: Problem, basis: [Vector]) 
   }
 }
 
-// Returns the standard assignments within the limit that are in the basis's lattice and cancel the
-// sums of squares and cubes. It uses the narrowest integers that don't overflow.
+// Returns the standard assignments within the limit that are in the basis's lattice, cancel the
+// sums of squares and cubes, and meet the couplings. It uses the narrowest integers that don't
+// overflow.
 pub fn assignments(problem: Problem, basis: [Vector]) -> List<List<Int>> {
   require not basis.is_empty()
   proved require span.have_width(basis, problem.width())
@@ -330,10 +331,13 @@ fn Walk.shift(edit self, stage: Stage<N>, multiple: N) {
   }
 }
 
+// Couplings are tested here, and not on the finished catalog, so that what they drop is never kept.
 fn Walk.record(edit self, problem: Problem) {
   claim @has_returned(old self)
   claim if is_answer(problem, worths(@charges)) { lists(@found, worths(@charges)) }
 
   charges = @charges.map(charge => charge.as_int() else panic("a charge is within the limit"))
-  if standard.is_standard(problem, charges) { @found.push(charges) }
+  if standard.is_standard(problem, charges) and problem.couplings_accept(charges) {
+    @found.push(charges)
+  }
 }

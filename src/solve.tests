@@ -1,5 +1,5 @@
 import ./parse
-import ./samples { fermions }
+import ./samples { coupling_of, fermions }
 
 fn listed(problem: Problem) -> List<List<Int>> {
   :searched(entries) = solve(problem) else panic("the linear sums leave some freedom")
@@ -31,6 +31,17 @@ test "only linear sums rule everything out" {
   expect solve(abc(["charges", "charges: a - b", "charges: b - c"], 9)) == :ruled_out
   expect solve(abc(["squares"], 9)) == :searched([])
   expect solve(abc(["charges: 10 a - b", "charges: c"], 9)) == :searched([])
+}
+
+test "couplings that contradict each other don't rule everything out" {
+  couplings = [coupling_of(:allow, [0]), coupling_of(:forbid, [0])]
+  expect solve(fermions(5, 9, couplings)) == :searched([])
+}
+
+test "the search itself keeps nothing that a coupling drops" {
+  problem = fermions(5, 9, [coupling_of(:forbid, [0, 0])])
+  basis = lattice.kernel([problem.sums[0].coefficients], 5)
+  expect search.assignments(problem, basis) == [[9, 5, 1, -7, -8]]
 }
 
 test "a single direction is answered at once, whatever the limit" {

@@ -69,7 +69,7 @@ spec fn WrittenSum.scales_to(
 // They're one particle, or else neither is a scalar, and they have the same multiplicity and the
 // same weight in every sum.
 spec fn are_interchangeable(particles: [Particle], sums: [WrittenSum], a: Int, b: Int) -> Bool {
-  (a == b or not (problem.stands_alone(particles, a) or problem.stands_alone(particles, b)))
+  (a == b or not (problem.stands_alone(particles, [], a) or problem.stands_alone(particles, [], b)))
     and particles.get(a)?.multiplicity == particles.get(b)?.multiplicity
     and every sum in sums {
       sum.weight(particles, a).is_same_as(sum.weight(particles, b))
@@ -96,7 +96,8 @@ pub fn to_problem(particles: [Particle], sums: [WrittenSum], limit: Positive) ->
   whole_sums = sums.map(sum => sum.in_integers(particles))
   prove every a in 0..particles.size {
     every b in 0..particles.size {
-      problem.are_alike(particles, whole_sums, a, b) == are_interchangeable(particles, sums, a, b)
+      problem.are_alike(particles, whole_sums, [], a, b)
+        == are_interchangeable(particles, sums, a, b)
     }
   } by {
     alike_if_interchangeable(particles, sums, whole_sums, a, b)

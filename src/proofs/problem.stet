@@ -12,7 +12,12 @@ spec fn is_in_any(sets: [List<Int>], index: Int) -> Bool {
 }
 
 // Each particle is in one set, once, and two are in the same set just if they're alike.
-spec fn is_partition(sets: [List<Int>], particles: [Particle], sums: [Sum]) -> Bool {
+spec fn is_partition(
+  sets: [List<Int>],
+  particles: [Particle],
+  sums: [Sum],
+  couplings: [Coupling],
+) -> Bool {
   every index in 0..particles.size { is_in_any(sets, index) }
     and every members in sets {
       is_rising(members) and every member in members { 0 <= member < particles.size }
@@ -20,17 +25,23 @@ spec fn is_partition(sets: [List<Int>], particles: [Particle], sums: [Sum]) -> B
     and every s, firsts in sets {
       every t, seconds in sets {
         every a in firsts {
-          every b in seconds { (s == t) == are_alike(particles, sums, a, b) }
+          every b in seconds { (s == t) == are_alike(particles, sums, couplings, a, b) }
         }
       }
     }
 }
 
-spec fn has_key(particles: [Particle], sums: [Sum], index: Int, key: Traits) -> Bool {
+spec fn has_key(
+  particles: [Particle],
+  sums: [Sum],
+  couplings: [Coupling],
+  index: Int,
+  key: Traits,
+) -> Bool {
   opaque
 
   0 <= index < particles.size
-    and key.own_index == (if stands_alone(particles, index) { index } else { none })
+    and key.own_index == (if stands_alone(particles, couplings, index) { index } else { none })
     and key.multiplicity == particles[index].multiplicity
     and key.coefficients.size == sums.size
     and every s, sum in sums { sum.coefficients.get(index) == key.coefficients[s] }
@@ -39,19 +50,26 @@ spec fn has_key(particles: [Particle], sums: [Sum], index: Int, key: Traits) -> 
 proof fn alike_if_keys_match(
   particles: [Particle],
   sums: [Sum],
+  couplings: [Coupling],
   a: Int,
   a_key: Traits,
   b: Int,
   b_key: Traits,
 ) {
-  require has_key(particles, sums, a, a_key), has_key(particles, sums, b, b_key)
-  claim are_alike(particles, sums, a, b) == (a_key == b_key)
+  require has_key(particles, sums, couplings, a, a_key),
+    has_key(particles, sums, couplings, b, b_key)
+  claim are_alike(particles, sums, couplings, a, b) == (a_key == b_key)
 }
 
-proof fn keys_partition(sets: Map<Traits, List<Int>>, particles: [Particle], sums: [Sum]) {
+proof fn keys_partition(
+  sets: Map<Traits, List<Int>>,
+  particles: [Particle],
+  sums: [Sum],
+  couplings: [Coupling],
+) {
   require every key, members in sets {
     is_rising(members) and every member in members {
-      0 <= member < particles.size and has_key(particles, sums, member, key)
+      0 <= member < particles.size and has_key(particles, sums, couplings, member, key)
     }
   }
 
@@ -59,16 +77,16 @@ proof fn keys_partition(sets: Map<Traits, List<Int>>, particles: [Particle], sum
     any _, members in sets { members.has(index) }
   }
 
-  claim is_partition(sets.entry_list().map(entry => entry.value), particles, sums)
+  claim is_partition(sets.entry_list().map(entry => entry.value), particles, sums, couplings)
 
   prove every s, first in sets.entry_list() {
     every t, second in sets.entry_list() {
       every a in first.value {
-        every b in second.value { (s == t) == are_alike(particles, sums, a, b) }
+        every b in second.value { (s == t) == are_alike(particles, sums, couplings, a, b) }
       }
     }
   } by {
-    alike_if_keys_match(particles, sums, a, first.key, b, second.key)
+    alike_if_keys_match(particles, sums, couplings, a, first.key, b, second.key)
   }
 }
 

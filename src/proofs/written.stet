@@ -21,7 +21,8 @@ proof fn alike_if_interchangeable(
   require whole_sums.size == sums.size,
     every s, sum in sums { sum.has_whole_form(whole_sums[s], particles) }
   require 0 <= a < particles.size, 0 <= b < particles.size
-  claim problem.are_alike(particles, whole_sums, a, b) == are_interchangeable(particles, sums, a, b)
+  claim problem.are_alike(particles, whole_sums, [], a, b)
+    == are_interchangeable(particles, sums, a, b)
 
   if particles[a].multiplicity == particles[b].multiplicity {
     prove every s, sum in sums {
