@@ -10,18 +10,23 @@ import ./problem { Positive }
 import ./report
 import ./solve
 
-// Lists the whole-number charges that make all of a problem's sums zero, smallest first.
+// Lists whole-number charges that cancel a problem's sums and meet its couplings, smallest first.
 //
 // A problem has lines like these:
 //
 //     limit 10
 //     particle Q multiplicity 6 copies 3
 //     particle e
+//     scalar H
 //     sum cubes
 //     sum charges: Q + 2 e
 //     sum squares: 1/6 Q - e
+//     allow: Q + e - H
+//     forbid: e + e
 //
-// Each copy has its own charge. Each term is multiplied by its particle's multiplicity.
+// Each copy has its own charge. Each term of a sum is multiplied by its particle's multiplicity,
+// and a scalar is in no sum. `allow` needs some choice of a copy for each term to total zero, and
+// `forbid` needs that none does.
 data Options {
   file: cli.FileOrDash,  // the problem, or - for standard input
   limit: Positive?,      // search charges from -N to N, in place of the file's limit

@@ -83,6 +83,109 @@ test "linear sums can't force a scalar to zero, or name one" with scenarios {
   })
 }
 
+test "forbidding a bare mass leaves the chiral sets" with scenarios {
+  problem = """
+    limit 20
+    particle x copies 5
+    sum charges
+    sum cubes
+    forbid: x + x
+    """
+  catalog = """
+    3 assignments with charges from -20 to 20:
+    size  x.1  x.2  x.3  x.4  x.5
+       9    9    5    1   -7   -8
+      10   10    4    2   -7   -9
+      20   20   14    1  -17  -18
+    """
+  with_tool(() => { expect run_command("-", input: problem) == printed(catalog) })
+}
+
+test "a Higgs takes the charge that its couplings allow" with scenarios {
+  problem = """
+    limit 4
+    particle Q multiplicity 6
+    particle u multiplicity 3
+    particle d multiplicity 3
+    particle L multiplicity 2
+    particle e
+    particle N
+    scalar H
+    sum charges: Q + u + d
+    sum charges: Q + L
+    sum charges: 1/36 Q + 4/9 u + 1/9 d + 1/4 L + e
+    sum charges
+    sum squares: 1/6 Q - 2/3 u + 1/3 d - 1/2 L + e
+    sum cubes
+    allow: Q + u + H
+    allow: Q + d - H
+    allow: L + e - H
+    forbid: N + N
+    """
+  catalog = """
+    4 assignments with charges from -4 to 4:
+    size   Q   u   d   L   e   N   H
+       1   0   1  -1   0  -1   1  -1
+       3   1  -1  -1  -3   3   3   0
+       4   1  -2   0  -3   4   2   1
+       4   1   0  -2  -3   2   4  -1
+    """
+  with_tool(() => { expect run_command("-", input: problem) == printed(catalog) })
+}
+
+test "a coupling chooses among copies, and takes fractions" with scenarios {
+  problem = """
+    limit 10
+    particle N copies 3
+    particle f multiplicity 3
+    scalar S
+    sum charges
+    sum cubes
+    allow: N + N + S
+    forbid: 1/2 N + 1/2 f
+    """
+  catalog = """
+    3 assignments with charges from -10 to 10:
+    size  N.1  N.2  N.3    f    S
+       5    5   -4   -4    1   -1
+       8    5   -4   -4    1    8
+      10    5   -4   -4    1  -10
+    """
+  with_tool(() => { expect run_command("-", input: problem) == printed(catalog) })
+}
+
+test "a particle that a coupling names isn't swapped with others" with scenarios {
+  problem = """
+    limit 2
+    particle a
+    particle b
+    particle c
+    sum charges
+    forbid: b
+    """
+  catalog = """
+    3 assignments with charges from -2 to 2:
+    size   a   c   b
+       1   1   0  -1
+       2   1   1  -2
+       2   2  -1  -1
+    """
+  with_tool(() => { expect run_command("-", input: problem) == printed(catalog) })
+}
+
+test "only the linear sums rule out every size, whatever the couplings" with scenarios {
+  with_tool(() => {
+    expect run_command(
+      "-",
+      input: "limit 5\nparticle a\nparticle b multiplicity 2\nsum charges\nallow: a + b\n",
+    ) == printed("No assignments with charges from -5 to 5. Larger charges weren't searched.")
+    expect run_command(
+      "-",
+      input: "limit 5\nparticle a\nparticle b\nsum charges\nsum charges: a - b\nforbid: a\n",
+    ) == printed("No assignments of any size: the linear sums force every charge to be zero.")
+  })
+}
+
 test "each kind of failure has its message and its exit code" with scenarios {
   with_tool(() => {
     write_file("binary", [u8(0xff)])

@@ -1,8 +1,9 @@
 // Reads a problem file. README.md describes the format.
 import scan { Scanner }
 import unicode
+import ./coupling { Rule }
 import ./problem { Particle, Positive, Power, Problem }
-import ./written { Term, WrittenSum }
+import ./written { Term, WrittenCoupling, WrittenSum }
 
 // What's wrong with a file. There's no place if something is missing from the whole of it.
 pub data Mistake { place: scan.Position?, message: Text }
@@ -13,6 +14,7 @@ type Draft {
   limit: Positive? = none,
   particles: List<Particle> = [],
   sums: List<WrittenSum> = [],
+  couplings: List<WrittenCoupling> = [],
 }
 
 const digits = ascii_set("0123456789")
@@ -36,7 +38,7 @@ pub fn read_problem(
   if draft.particles.is_empty() { fail missing("there are no particles") }
   chosen =
     limit else draft.limit else fail missing("there's no limit: add a line such as `limit 10`")
-  written.to_problem(draft.particles, draft.sums, chosen)
+  written.to_problem(draft.particles, draft.sums, draft.couplings, chosen)
 }
 
 // Splits at each of Unicode's line breaks, so that a comment can't hide what's shown below it.
@@ -69,7 +71,12 @@ fn Draft.read_line(edit self, line: Str) {
       @particles.push(particle)
     }
     "sum" => @sums.push(read_sum(edit scanner, @particles))
-    else => fail scanner.error_at(start, "expected `limit`, `particle`, `scalar` or `sum`")
+    "allow" => @couplings.push(read_coupling(edit scanner, @particles, :allow))
+    "forbid" => @couplings.push(read_coupling(edit scanner, @particles, :forbid))
+    else => fail scanner.error_at(
+      start,
+      "expected `limit`, `particle`, `scalar`, `sum`, `allow` or `forbid`",
+    )
   }
 
   if scanner.skip_to_token() is not none { fail scanner.error("expected the end of the line") }
@@ -111,17 +118,43 @@ fn read_sum(edit scanner: Scanner, particles: [Particle]) -> WrittenSum {
 
   var terms = List<Term>()
   while terms.is_empty() or scanner.skip_to_token() is not none {
-    terms.push(read_term(edit scanner, particles, terms))
+    (term, name_start) = read_term(edit scanner, particles, is_first: terms.is_empty())
+    particle = particles[term.particle]
+    if particle.is_scalar {
+      fail scanner.error_at(name_start, "{particle.name} is a scalar, so it can't be in a sum")
+    }
+
+    if terms.any(earlier => earlier.particle == term.particle) {
+      fail scanner.error_at(name_start, "{particle.name} is in this sum twice")
+    }
+
+    terms.push(term)
   }
 
   WrittenSum { power, terms }
 }
 
-// SIGN [N [/ N]] NAME. A sum's first term needs no sign.
-fn read_term(edit scanner: Scanner, particles: [Particle], earlier: [Term]) -> Term {
+// : TERM + TERM - TERM ...
+fn read_coupling(edit scanner: Scanner, particles: [Particle], rule: Rule) -> WrittenCoupling {
+  if not scanner.eat_token(":") {
+    fail scanner.error("expected `:` before the coupling's terms")
+  }
+
+  var terms = List<Term>()
+  while terms.is_empty() or scanner.skip_to_token() is not none {
+    (term, _) = read_term(edit scanner, particles, is_first: terms.is_empty())
+    if scanner.peek() == '.' { fail scanner.error("a coupling can't name just one copy") }
+    terms.push(term)
+  }
+
+  WrittenCoupling { rule, terms }
+}
+
+// SIGN [N [/ N]] NAME. A first term needs no sign. This also returns where the name starts.
+fn read_term(edit scanner: Scanner, particles: [Particle], is_first: Bool) -> (Term, Size) {
   is_negative = scanner.eat_token("-")
   has_sign = is_negative or scanner.eat_token("+")
-  if not has_sign and not earlier.is_empty() { fail scanner.error("expected `+` or `-`") }
+  if not has_sign and not is_first { fail scanner.error("expected `+` or `-`") }
 
   has_weight = scanner.skip_to_token() is some('0'..='9')
   magnitude = if has_weight { read_number(edit scanner) } else { 1 }
@@ -131,15 +164,8 @@ fn read_term(edit scanner: Scanner, particles: [Particle], earlier: [Term]) -> T
   name = read_name(edit scanner)
   particle = particles.find_where(each => each.name == name)
     else fail scanner.error_at(start, "no particle named {name} is listed above")
-  if particles[particle].is_scalar {
-    fail scanner.error_at(start, "{name} is a scalar, so it can't be in a sum")
-  }
-
-  if earlier.any(term => term.particle == particle) {
-    fail scanner.error_at(start, "{name} is in this sum twice")
-  }
-
-  Term { particle, numerator: if is_negative { -magnitude } else { magnitude }, denominator }
+  numerator = if is_negative { -magnitude } else { magnitude }
+  (Term { particle, numerator, denominator }, start)
 }
 
 fn read_name(edit scanner: Scanner) -> Text {

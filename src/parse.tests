@@ -1,4 +1,6 @@
-import ./samples { fermions, sum_of }
+import big { Integer }
+import ./coupling { Coupling, Leg }
+import ./samples { coupling_of, fermions, sum_of }
 
 const every_feature = """
   # A comment.
@@ -37,7 +39,7 @@ test "a limit that's passed in replaces the file's, or supplies it" {
 
 test "a mistake is reported where it is" {
   (line, column, message) = each(
-    ("charge a", 1, "expected `limit`, `particle`, `scalar` or `sum`"),
+    ("charge a", 1, "expected `limit`, `particle`, `scalar`, `sum`, `allow` or `forbid`"),
     ("limit 0", 7, "expected 1 or more"),
     ("limit -1", 7, "expected a whole number"),
     ("limit 1e6", 8, "expected the end of the line"),
@@ -85,6 +87,40 @@ test "a mistake with a scalar is reported where it is" {
     == Mistake { place: scan.Position { line: 3, column }, message }
 }
 
+test "a coupling may repeat a name, and doesn't count multiplicity" {
+  text = "particle a multiplicity 5\nscalar H\nallow: -1/2 a + H - 2/3 a\nforbid:H"
+  leg = [(0, -3), (1, 6), (0, -4), (1, 1)].map(((particle, weight)) => Leg {
+    particle,
+    weight: Integer.from_int(weight),
+  })
+
+  expect read_problem(text, 1).couplings
+    == [Coupling { rule: :allow, legs: leg[..3] }, Coupling { rule: :forbid, legs: leg[3..] }]
+}
+
+test "a mistake in a coupling is reported where it is" {
+  keyword = each("allow ", "forbid")
+  (rest, column, message) = each(
+    ("", 7, "expected `:` before the coupling's terms"),
+    (" Q", 8, "expected `:` before the coupling's terms"),
+    (":", 8, "expected a particle's name"),
+    (": Q +", 12, "expected a particle's name"),
+    (": Q Q", 11, "expected `+` or `-`"),
+    (": Q + H", 13, "no particle named H is listed above"),
+    (": Q.3", 10, "a coupling can't name just one copy"),
+    (": 1/0 Q", 11, "expected 1 or more"),
+  )
+  expect mistake_in("particle Q copies 3\n{keyword}{rest}\nscalar H")
+    == Mistake { place: scan.Position { line: 2, column }, message }
+}
+
+test "the words that begin lines may be names" {
+  text = "particle allow\nparticle forbid\nparticle scalar\nsum cubes: allow + 2 forbid + 3 scalar"
+  expect read_problem(text, 1).sums == [sum_of(:cubes, [1, 2, 3])]
+  expect read_problem(text + "\nforbid: allow + scalar", 1).couplings
+    == [coupling_of(:forbid, [0, 2])]
+}
+
 test "a comment runs to a line break, and no other character ends it" {
   for code in 0..0x3000 {
     c = Char.of(u32(code)) else panic("it's below the surrogates")
@@ -117,7 +153,8 @@ test "charges are refused at the first line that there's no room for" {
 }
 
 test "a damaged file is read or refused, and never panics" (position: u16, new_byte: u8?) {
-  var input = copy every_feature.bytes
+  additions = each("", "\nscalar H copies 2\nallow: Q + Q - 1/2 H\nforbid: e2")
+  var input = concat([every_feature, additions])
   index = Int(position) % input.size
   if new_byte is some(byte) { input[index] = byte } else { input.truncate(index) }
   _ = mistake_in(input.utf8_lossy())

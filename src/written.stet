@@ -1,11 +1,13 @@
-// Turns the sums as the user wrote them, with fractions for weights, into a Problem in integers.
+// Turns the sums and couplings as the user wrote them, with fractions for weights, into a Problem
+// in integers.
 import big { Integer }
+import ./coupling { Coupling, Leg, Rule }
 import ./problem { Particle, Positive, Power, Problem, Sum }
 import ./span { Multiple }
 
 part proofs/written
 
-// A particle, by its index, and its weight in a sum.
+// A particle, by its index, and its weight in a sum or a coupling.
 pub data Term { particle: Size, numerator: Int, denominator: Positive }
 
 pub type Terms = List<Term>
@@ -15,6 +17,9 @@ pub type Terms = List<Term>
 
 // A sum with no list of terms is over all the particles but the scalars.
 pub data WrittenSum { power: Power, terms: Terms? }
+
+// Unlike a sum, a coupling may name a particle more than once.
+pub data WrittenCoupling { rule: Rule, terms: List<Term> }
 
 spec data Fraction { numerator: Int, denominator: Int }
 
@@ -66,17 +71,43 @@ spec fn WrittenSum.scales_to(
     }
 }
 
-// They're one particle, or else neither is a scalar, and they have the same multiplicity and the
-// same weight in every sum.
-spec fn are_interchangeable(particles: [Particle], sums: [WrittenSum], a: Int, b: Int) -> Bool {
-  (a == b or not (problem.stands_alone(particles, [], a) or problem.stands_alone(particles, [], b)))
+// Each leg has its term's particle, and its weight times the scale. Multiplicity isn't counted.
+spec fn WrittenCoupling.scales_to(self, whole: Coupling, scale: Int) -> Bool {
+  scale > 0 and whole.rule == @rule and whole.legs.size == @terms.size and every i, term in @terms {
+    whole.legs[i].particle == term.particle
+      and whole.legs[i].weight.value() * term.denominator == scale * term.numerator
+  }
+}
+
+// The particle isn't a scalar, and no coupling names it.
+spec fn may_swap(particles: [Particle], couplings: [WrittenCoupling], index: Int) -> Bool {
+  particles.get(index)?.is_scalar != true and every each in couplings {
+    every term in each.terms { term.particle != index }
+  }
+}
+
+// They're one particle, or else both may swap, and they have the same multiplicity and the same
+// weight in every sum.
+spec fn are_interchangeable(
+  particles: [Particle],
+  sums: [WrittenSum],
+  couplings: [WrittenCoupling],
+  a: Int,
+  b: Int,
+) -> Bool {
+  (a == b or (may_swap(particles, couplings, a) and may_swap(particles, couplings, b)))
     and particles.get(a)?.multiplicity == particles.get(b)?.multiplicity
     and every sum in sums {
       sum.weight(particles, a).is_same_as(sum.weight(particles, b))
     }
 }
 
-pub fn to_problem(particles: [Particle], sums: [WrittenSum], limit: Positive) -> Problem {
+pub fn to_problem(
+  particles: [Particle],
+  sums: [WrittenSum],
+  couplings: [WrittenCoupling],
+  limit: Positive,
+) -> Problem {
   claim result.limit == limit, result.has_positions_for(particles)
 
   // Each sum is the written one times a positive number, so the same charges cancel it.
@@ -86,24 +117,31 @@ pub fn to_problem(particles: [Particle], sums: [WrittenSum], limit: Positive) ->
     }
   }
 
+  // So is each coupling, so the same charges meet it.
+  claim result.couplings.size == couplings.size and every c, each in couplings {
+    any scale: Multiple { each.scales_to(result.couplings[c], scale.value) }
+  }
+
   // The groups are exactly the interchangeable particles.
   claim every i, a in result.particle_at {
     every j, b in result.particle_at {
-      (result.groups[i] == result.groups[j]) == are_interchangeable(particles, sums, a, b)
+      (result.groups[i] == result.groups[j])
+        == are_interchangeable(particles, sums, couplings, a, b)
     }
   }
 
   whole_sums = sums.map(sum => sum.in_integers(particles))
+  whole_couplings = couplings.map(each => each.in_integers())
   prove every a in 0..particles.size {
     every b in 0..particles.size {
-      problem.are_alike(particles, whole_sums, [], a, b)
-        == are_interchangeable(particles, sums, a, b)
+      problem.are_alike(particles, whole_sums, whole_couplings, a, b)
+        == are_interchangeable(particles, sums, couplings, a, b)
     }
   } by {
-    alike_if_interchangeable(particles, sums, whole_sums, a, b)
+    alike_if_interchangeable(particles, sums, couplings, whole_sums, whole_couplings, a, b)
   }
 
-  Problem(particles, whole_sums, limit)
+  Problem(particles, whole_sums, limit, whole_couplings)
 }
 
 // Multiplies each weight by its particle's multiplicity, and clears the denominators.
@@ -122,6 +160,14 @@ fn WrittenSum.in_integers(self, particles: [Particle]) -> Sum {
   spec scale = Multiple { value: common.value() }
   prove @scales_to(sum, scale.value, particles, range_list(0, particles.size))
   sum
+}
+
+fn WrittenCoupling.in_integers(self) -> Coupling {
+  claim @has_whole_form(result)
+
+  common = common_denominator(@terms)
+  legs = @terms.map(term => Leg { particle: term.particle, weight: term.whole_weight(common) })
+  Coupling { rule: @rule, legs }
 }
 
 // Returns the least one, though any would give the same catalog.
@@ -153,10 +199,18 @@ fn whole_weights(terms: Terms, common: Integer, particle_count: Size) -> List<In
       is_product(weight.value(), common.value(), weight_among(terms[..done], i))
     }
 
-    weights[term.particle] = divide(common, term.denominator).quotient.mul_int(term.numerator)
+    weights[term.particle] = term.whole_weight(common)
   }
 
   weights
+}
+
+fn Term.whole_weight(self, common: Integer) -> Integer {
+  claim if common.value() > 0 and common.value() % @denominator == 0 {
+    result.value() * @denominator == common.value() * @numerator
+  }
+
+  divide(common, @denominator).quotient.mul_int(@numerator)
 }
 
 fn divide(number: Integer, divisor: Positive) -> big.Division {

@@ -7,6 +7,10 @@ spec fn WrittenSum.has_whole_form(self, sum: Sum, particles: [Particle]) -> Bool
   }
 }
 
+spec fn WrittenCoupling.has_whole_form(self, whole: Coupling) -> Bool {
+  any scale: Multiple { @scales_to(whole, scale.value) }
+}
+
 spec fn is_common_denominator(common: Int, terms: [Term]) -> Bool {
   common > 0 and every term in terms { common % term.denominator == 0 }
 }
@@ -14,15 +18,19 @@ spec fn is_common_denominator(common: Int, terms: [Term]) -> Bool {
 proof fn alike_if_interchangeable(
   particles: [Particle],
   sums: [WrittenSum],
+  couplings: [WrittenCoupling],
   whole_sums: [Sum],
+  whole_couplings: [Coupling],
   a: Int,
   b: Int,
 ) {
   require whole_sums.size == sums.size,
     every s, sum in sums { sum.has_whole_form(whole_sums[s], particles) }
+  require whole_couplings.size == couplings.size,
+    every c, each in couplings { each.has_whole_form(whole_couplings[c]) }
   require 0 <= a < particles.size, 0 <= b < particles.size
-  claim problem.are_alike(particles, whole_sums, [], a, b)
-    == are_interchangeable(particles, sums, a, b)
+  claim problem.are_alike(particles, whole_sums, whole_couplings, a, b)
+    == are_interchangeable(particles, sums, couplings, a, b)
 
   if particles[a].multiplicity == particles[b].multiplicity {
     prove every s, sum in sums {
