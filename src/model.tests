@@ -12,7 +12,14 @@ type Term { species: Int, weight: Fraction }
 // There's a weight for each species, or none for a sum that lists no terms.
 type Condition { exponent: Int, weights: List<Fraction>? }
 
-type Question { species: List<Species>, conditions: List<Condition> = [], limit: Int }
+type Interaction { is_allowed: Bool, terms: List<Term> }
+
+type Question {
+  species: List<Species>,
+  conditions: List<Condition> = [],
+  interactions: List<Interaction> = [],
+  limit: Int,
+}
 
 fn Question.weight(self, condition: Condition, species: Int) -> Fraction {
   if @species[species].is_scalar { return Fraction { top: 0 } }
@@ -83,6 +90,19 @@ fn Question.add_scalar(edit self, edit rng: Rng, copies: Int) {
   }
 }
 
+// Adds a coupling of one to four terms, which may repeat a species or have a weight of zero.
+fn Question.add_interaction(edit self, edit rng: Rng) {
+  terms = List.filled_by(1 + rng.below(4), _ => Term {
+    species: rng.below(@species.size),
+    weight: Fraction {
+      top: [1, 1, 1, -1, -1, 2, -3, 0][rng.below(8)],
+      bottom: [1, 1, 1, 1, 2, 3][rng.below(6)],
+    },
+  })
+
+  @interactions.push(Interaction { is_allowed: rng.below(2) == 0, terms })
+}
+
 // Scaling the multiplicities and the weights changes no answer, but a large scale makes the solver
 // use wider integers.
 fn Question.scaled(self, scale: Int) -> Question {
@@ -92,6 +112,10 @@ fn Question.scaled(self, scale: Int) -> Question {
     if edit condition.weights is some(weights) {
       for edit weight in weights { weight.top *= scale }
     }
+  }
+
+  for edit interaction in scaled.interactions {
+    for edit term in interaction.terms { term.weight.top *= scale }
   }
 
   scaled
@@ -118,10 +142,15 @@ fn Question.written(self, edit rng: Rng) -> Text {
       terms = List
         .filled_by(weights.size, i => Term { species: i, weight: weights[i] })
         .filter(term => not @species[term.species].is_scalar)
-      lines.push("{heading}: {written_terms(terms, edit rng)}")
+      lines.push("{heading}: {written_terms(terms, edit rng, may_omit_zeros: true)}")
     } else {
       lines.insert(rng.below(lines.size + 1), heading)
     }
+  }
+
+  for interaction in @interactions {
+    keyword = if interaction.is_allowed { "allow" } else { "forbid" }
+    lines.push("{keyword}: {written_terms(interaction.terms, edit rng)}")
   }
 
   lines.insert(rng.below(lines.size + 1), "limit {@limit}")
@@ -141,11 +170,11 @@ fn drawn_gap(edit rng: Rng) -> Text {
   gap
 }
 
-fn written_terms(given: [Term], edit rng: Rng) -> Text {
+fn written_terms(given: [Term], edit rng: Rng, may_omit_zeros: Bool = false) -> Text {
   var terms = List<Text>()
   for Term { species, weight } in given {
     is_brief = rng.below(2) == 0
-    if is_brief and weight.top == 0 and not terms.is_empty() { continue }
+    if may_omit_zeros and is_brief and weight.top == 0 and not terms.is_empty() { continue }
     number = match (weight.top.abs(), weight.bottom) {
       (1, 1) if is_brief => ""
       (top, 1) => "{top}"
@@ -176,12 +205,35 @@ fn adds_to_zero(factors: [Int], exponent: Int, charges: [Int]) -> Bool {
   total == 0
 }
 
+// Tries each copy for each of the terms, and adds it to the fraction so far.
+fn has_zero_choice(terms: [Term], owners: [Int], charges: [Int], so_far: Fraction) -> Bool {
+  term = terms.first() else return so_far.top == 0
+  for i, owner in owners {
+    if owner != term.species { continue }
+    total = Fraction {
+      top: so_far.top * term.weight.bottom + term.weight.top * charges[i] * so_far.bottom,
+      bottom: so_far.bottom * term.weight.bottom,
+    }
+
+    if has_zero_choice(terms[1..], owners, charges, total) { return true }
+  }
+
+  false
+}
+
+fn Question.meets_interactions(self, charges: [Int]) -> Bool {
+  @interactions.all(
+    each => has_zero_choice(each.terms, @owners(), charges, Fraction { top: 0 }) == each.is_allowed
+  )
+}
+
 // Counts through all the assignments within the limit, in dictionary order.
 fn Question.every_solution(self) -> List<List<Int>> {
   sums = @conditions.map(condition => (@factors(condition), condition.exponent))
   var charges = List.filled(@owners().size, -@limit), solutions = List<List<Int>>()
   loop {
     is_met = sums.all(((factors, exponent)) => adds_to_zero(factors, exponent, charges))
+      and @meets_interactions(charges)
     if is_met and charges.any(charge => charge != 0) { solutions.push(charges) }
 
     next = charges.find_last_where(charge => charge < @limit) else return solutions
@@ -190,8 +242,13 @@ fn Question.every_solution(self) -> List<List<Int>> {
   }
 }
 
+fn Question.is_singled_out(self, species: Int) -> Bool {
+  @species[species].is_scalar
+    or @interactions.any(each => each.terms.any(term => term.species == species))
+}
+
 fn Question.are_alike(self, a: Int, b: Int) -> Bool {
-  if @species[a].is_scalar or @species[b].is_scalar { return a == b }
+  if @is_singled_out(a) or @is_singled_out(b) { return a == b }
   @species[a].multiplicity == @species[b].multiplicity and @conditions.all(condition => {
     (first, second) = (@weight(condition, a), @weight(condition, b))
     first.top * second.bottom == second.top * first.bottom
@@ -251,7 +308,12 @@ fn Question.catalog(self, edit rng: Rng, scale: Int = 1) -> List<List<Int>> {
   report.write(problem, solve.solve(problem), line => lines.push(line))
 
   if lines[0].starts_with("No assignments of any size") {
-    linear = Question { ..self, conditions: @conditions.filter(each => each.exponent == 1) }
+    linear = Question {
+      ..self,
+      conditions: @conditions.filter(each => each.exponent == 1),
+      interactions: [],
+    }
+
     expect linear.conditions.size >= @owners().size and linear.every_solution().is_empty()
   }
 
@@ -318,6 +380,16 @@ test "problems with scalars match the model" (seed: u32) {
   question.expect_matches(question.catalog(edit rng))
 }
 
+test "problems with couplings match the model, in integers of every width" (seed: u32) {
+  set_time_limit(120s)
+  var rng = random.new(seed)
+  var question = drawn_with_scalars(edit rng)
+  for _ in 0..=rng.below(3) { question.add_interaction(edit rng) }
+  listed = question.catalog(edit rng)
+  question.expect_matches(listed)
+  expect question.catalog(edit rng, Int.max_value() / 6) == listed
+}
+
 // From a limit of 16 roots are found by bisection, and from 256 a core's piece has several values.
 test "problems with large limits match the model" (seed: u32) {
   set_time_limit(120s)
@@ -353,7 +425,10 @@ test "everything is ruled out just if the linear sums are independent" (seed: u3
   // The squares leave every catalog empty, which mustn't be put down to the linear sums.
   linear = rows.map(row => Condition { exponent: 1, weights: row.map(top => Fraction { top }) })
   conditions = linear + [Condition { exponent: 2, weights: none }]
-  question = Question { species: List.filled(width, Species {}), conditions, limit: 1 }
+  var question = Question { species: List.filled(width, Species {}), conditions, limit: 1 }
+
+  // Couplings have no say in it.
+  for _ in 0..rng.below(4) { question.add_interaction(edit rng) }
   outcome = solve.solve(parse.read_problem(question.written(edit rng)))
   expect outcome == if determinant(rows) == 0 { :searched([]) } else { :ruled_out }
 }
