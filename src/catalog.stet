@@ -117,6 +117,13 @@ pub proof fn answers_are_enough(problem: Problem, entries: [Entry]) {
     }
   } by {
     standard.exists(problem, solution.entries)
+    prove every form: Point {
+      if standard.are_equivalent(problem, solution.entries, form.entries) {
+        problem.has_couplings_met(form.entries)
+      }
+    } by {
+      standard.couplings_agree(problem, solution.entries, form.entries)
+    }
   }
 }
 

@@ -1,7 +1,10 @@
 // Tests an assignment against the couplings that it has to allow or forbid. In all of this module,
 // `particle_at` says which particle each charge belongs to.
 import big { Integer }
+import ./span { Multiple }
 import ./whole { Overflow, Whole }
+
+part proofs/coupling
 
 // The cases are named as they are in a problem file.
 pub type Rule = allow | forbid
@@ -54,7 +57,12 @@ fn can_vanish_in<N: Whole + Key>(legs: [Leg], particle_at: [Int], charges: [Int]
   claim if succeeds { result == can_total(legs, particle_at, charges, 0) }
 
   var totals = Set.of([N.exactly(0)])
-  for leg in legs { totals = with_leg(totals, leg, particle_at, charges) }
+  for done, leg in legs {
+    invariant are_totals_of(totals, legs[..done], particle_at, charges)
+
+    totals = with_leg(totals, leg, particle_at, charges)
+  }
+
   totals.any(total => total.signum() == 0)
 }
 
@@ -66,14 +74,43 @@ fn with_leg<N: Whole + Key>(
   charges: [Int],
 ) -> Set<N> {
   require particle_at.size == charges.size
+  claim if succeeds {
+    every x: Multiple {
+      holds(result, x.value)
+        == is_one_leg_on(x.value, totals, leg, particle_at, charges, charges.size)
+    }
+  }
 
   weight = N.narrowed(leg.weight)
   var longer = Set<N>()
   for i, charge in charges {
+    invariant every x: Multiple {
+      holds(longer, x.value) == is_one_leg_on(x.value, totals, leg, particle_at, charges, i)
+    }
+
     if particle_at[i] != leg.particle { continue }
-    term = weight.times(N.exactly(charge))
-    for total in totals { longer.add(total.plus(term)) }
+    add_shifted(edit longer, totals, weight.times(N.exactly(charge)))
   }
 
   longer
+}
+
+fn add_shifted<N: Whole + Key>(edit longer: Set<N>, totals: Set<N>, term: N) {
+  claim if succeeds {
+    every x: Multiple {
+      holds(longer, x.value)
+        == (holds(old longer, x.value) or holds(totals, x.value - term.worth()))
+    }
+  }
+
+  for total in totals {
+    invariant every x: Multiple {
+      holds(longer, x.value)
+        == (holds(old longer, x.value) or any done in totals {
+          not _rest.has(done) and done.worth() == x.value - term.worth()
+        })
+    }
+
+    longer.add(total.plus(term))
+  }
 }

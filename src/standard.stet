@@ -1,6 +1,7 @@
 // Among assignments that differ only by a common factor or by swaps, just one is in standard form.
 import ./cancel { is_solution }
-import ./problem { Group, Problem, Sum }
+import ./coupling
+import ./problem { Group, Problem, Sum, is_coupled }
 import ./span { Point }
 
 part proofs/standard, proofs/standardizing
@@ -35,6 +36,23 @@ pub proof fn is_unique(problem: Problem, a: [Int], b: [Int]) {
     }
   } by {
     equal_if_matched(problem, a, p, b, q)
+  }
+}
+
+// Equivalent assignments all meet the couplings or all miss them, so testing one form is enough.
+pub proof fn couplings_agree(problem: Problem, a: [Int], b: [Int]) {
+  claim if are_equivalent(problem, a, b) {
+    problem.has_couplings_met(a) == problem.has_couplings_met(b)
+  }
+
+  prove every p: Int {
+    every q: Int {
+      if is_ratio(p, q) and match_when_scaled(problem, a, p, b, q) {
+        problem.has_couplings_met(a) == problem.has_couplings_met(b)
+      }
+    }
+  } by {
+    met_if_matched(problem, a, p, b, q)
   }
 }
 

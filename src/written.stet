@@ -167,7 +167,10 @@ fn WrittenCoupling.in_integers(self) -> Coupling {
 
   common = common_denominator(@terms)
   legs = @terms.map(term => Leg { particle: term.particle, weight: term.whole_weight(common) })
-  Coupling { rule: @rule, legs }
+  whole = Coupling { rule: @rule, legs }
+  spec scale = Multiple { value: common.value() }
+  prove @scales_to(whole, scale.value)
+  whole
 }
 
 // Returns the least one, though any would give the same catalog.

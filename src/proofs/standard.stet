@@ -166,3 +166,43 @@ pub proof fn only_units_divide(charges: [Int], limit: Int, factor: Int, quotient
     prove divides_all(divisor, charges)
   }
 }
+
+// A particle that a coupling names has its groups to itself, so swaps stay among its copies.
+proof fn copies_match(problem: Problem, particle: Int, a: [Int], p: Int, b: [Int], q: Int) {
+  require match_when_scaled(problem, a, p, b, q), is_coupled(problem.couplings, particle)
+  claim coupling.has_counterparts(particle, problem.particle_at, a, p, b, q)
+
+  prove every i, charge in a {
+    if problem.particle_at[i] == particle {
+      any j, other in b {
+        problem.particle_at.get(j) == particle and p * charge == q * other
+      }
+    }
+  } by {
+    group = problem.groups[i]
+    prove scaled(within(a, group), p)[i - group.start] == p * charge
+    prove scaled(within(b, group), q).has(p * charge)
+    prove every j in group.start..group.end { problem.particle_at[j] == particle }
+  }
+}
+
+proof fn met_if_matched(problem: Problem, a: [Int], p: Int, b: [Int], q: Int) {
+  require match_when_scaled(problem, a, p, b, q), p != 0, q != 0
+  claim problem.has_couplings_met(a) == problem.has_couplings_met(b)
+
+  prove match_when_scaled(problem, b, q, a, p)
+  prove every each in problem.couplings {
+    each.is_met(problem.particle_at, a) == each.is_met(problem.particle_at, b)
+  } by {
+    prove every leg in each.legs {
+      coupling.has_counterparts(leg.particle, problem.particle_at, a, p, b, q)
+        and coupling.has_counterparts(leg.particle, problem.particle_at, b, q, a, p)
+    } by {
+      copies_match(problem, leg.particle, a, p, b, q)
+      copies_match(problem, leg.particle, b, q, a, p)
+    }
+
+    coupling.total_carries_over(each.legs, problem.particle_at, a, p, 0, b, q, 0)
+    coupling.total_carries_over(each.legs, problem.particle_at, b, q, 0, a, p, 0)
+  }
+}

@@ -1,0 +1,90 @@
+// Why a set of totals can stand for all the choices, and why a factor and swaps keep a coupling
+// met.
+part of coupling
+
+// The set has just the totals that the legs can reach.
+spec fn are_totals_of<N: Whole + Key>(
+  totals: Set<N>,
+  legs: [Leg],
+  particle_at: [Int],
+  charges: [Int],
+) -> Bool {
+  every x: Multiple {
+    holds(totals, x.value) == can_total(legs, particle_at, charges, x.value)
+  }
+}
+
+spec fn holds<N: Whole + Key>(totals: Set<N>, number: Int) -> Bool {
+  any total in totals { total.worth() == number }
+}
+
+// The number is one of the totals, plus the leg's term for one of the first `count` charges.
+spec fn is_one_leg_on<N: Whole + Key>(
+  number: Int,
+  totals: Set<N>,
+  leg: Leg,
+  particle_at: [Int],
+  charges: [Int],
+  count: Int,
+) -> Bool {
+  any i, charge in charges {
+    i < count
+      and particle_at.get(i) == leg.particle
+      and holds(totals, number - leg.weight.value() * charge)
+  }
+}
+
+// p times any copy's charge in `a` is q times some copy's charge in `b`.
+pub spec fn has_counterparts(
+  particle: Int,
+  particle_at: [Int],
+  a: [Int],
+  p: Int,
+  b: [Int],
+  q: Int,
+) -> Bool {
+  every i, charge in a {
+    if particle_at.get(i) == particle {
+      any j, other in b { particle_at.get(j) == particle and p * charge == q * other }
+    }
+  }
+}
+
+// Each leg chooses the counterpart of what it chose before.
+pub proof fn total_carries_over(
+  legs: [Leg],
+  particle_at: [Int],
+  a: [Int],
+  p: Int,
+  a_total: Int,
+  b: [Int],
+  q: Int,
+  b_total: Int,
+) {
+  require q != 0, p * a_total == q * b_total
+  require every leg in legs { has_counterparts(leg.particle, particle_at, a, p, b, q) }
+  decreases legs.size
+  claim if can_total(legs, particle_at, a, a_total) { can_total(legs, particle_at, b, b_total) }
+
+  if legs.last() is some(last) {
+    (rest, weight) = (legs[..legs.size - 1], last.weight.value())
+    prove every charge in a {
+      every other in b {
+        if p * charge == q * other and can_total(rest, particle_at, a, a_total - weight * charge) {
+          can_total(rest, particle_at, b, b_total - weight * other)
+        }
+      }
+    } by {
+      total_carries_over(
+        rest,
+        particle_at,
+        a,
+        p,
+        a_total - weight * charge,
+        b,
+        q,
+        b_total - weight * other,
+      )
+    }
+  }
+}
