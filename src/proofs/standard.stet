@@ -180,8 +180,9 @@ proof fn copies_match(problem: Problem, particle: Int, a: [Int], p: Int, b: [Int
     }
   } by {
     group = problem.groups[i]
-    prove scaled(within(a, group), p)[i - group.start] == p * charge
     prove scaled(within(b, group), q).has(p * charge)
+
+    // Wherever in the group that charge went, it's still one of the particle's copies.
     prove every j in group.start..group.end { problem.particle_at[j] == particle }
   }
 }
@@ -190,7 +191,6 @@ proof fn met_if_matched(problem: Problem, a: [Int], p: Int, b: [Int], q: Int) {
   require match_when_scaled(problem, a, p, b, q), p != 0, q != 0
   claim problem.has_couplings_met(a) == problem.has_couplings_met(b)
 
-  prove match_when_scaled(problem, b, q, a, p)
   prove every each in problem.couplings {
     each.is_met(problem.particle_at, a) == each.is_met(problem.particle_at, b)
   } by {
