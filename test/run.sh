@@ -13,6 +13,25 @@ expect_line() {
 expect_line '3 1 -1 -1 -3 3 3'
 expect_line '6 1 -4 2 -3 6 0'
 
+# Both let a Higgs couple, but only B - L forbids a Majorana mass.
+"$PROGRAM" "$examples/higgs.txt" --limit 6 > out
+expect_line '3 1 -1 -1 -3 3 3 0'
+if grep -q '^ *6  *1  *-4 ' out; then echo "hypercharge should be forbidden"; exit 1; fi
+
+# Forbidding x + x keeps just the rows that sifting the whole catalog would.
+"$PROGRAM" "$examples/five-fermions.txt" --limit 300 | awk 'NR > 2 {
+  for (i = 2; i <= NF; i++) for (j = i; j <= NF; j++) if ($i + $j == 0) next
+  $1 = $1
+  print
+}' > sifted
+"$PROGRAM" "$examples/chiral.txt" --limit 300 | awk 'NR > 2 { $1 = $1; print }' > out
+[ -s out ] && cmp sifted out || { echo "the chiral sets differ from the sifted ones"; exit 1; }
+
+# All but one of about 5 million assignments are dropped.
+printf 'particle a\nscalar H\nallow: 1/1999 a + 1/2000 H\n' | "$PROGRAM" - --limit 2000 > out
+expect_line '1 assignment with charges from -2000 to 2000:'
+expect_line '2000 1999 -2000'
+
 # 1729 is the sum of two cubes in two ways.
 printf 'particle x copies 4\nsum cubes\n' | "$PROGRAM" - --limit 12 > out
 expect_line '12 12 1 -9 -10'
