@@ -19,10 +19,10 @@ None.
 - The limit bounds the magnitude of each charge, once common factors are removed.
 - A swap that works only if whole sets of particles, or the sums themselves, trade places isn't
   folded. So `sum charges: a + b` and `sum charges: c + d` list both (1, -1, 0, 0) and (0, 0, 1, -1).
-- A scalar, and any particle that a coupling names, is interchangeable only with its own copies. A
-  term names its particle even if its weight is 0, or another term cancels it.
+- A coupling's term keeps its particle from being swapped with others even if its weight is 0, or
+  another term cancels it.
 - Zero charges and opposite pairs are listed unless they're forbidden.
-- A catalog's length has no bound. An assignment that a coupling drops is never kept in memory.
+- A catalog's length has no bound.
 - Of equivalent assignments, the one that's printed has no common factor, has interchangeable charges
   in descending order, and has the overall sign that puts it later in dictionary order.
 - Assignments of one size are ordered by the total of their magnitudes, and then in dictionary order.
@@ -37,7 +37,7 @@ None.
   problem may have only scalars.
 - A line, and any comment on it, ends at LF, CR LF, CR, or another of Unicode's line breaks: VT, FF,
   NEL, U+2028 or U+2029.
-- A sum with no terms also covers particles that are listed below it, but no scalars.
+- A sum with no terms also covers particles that are listed below it.
 - Each number in a file has to be below 2^63. What's computed from them has no limit.
 - A problem with n charges, counting copies and scalars, is refused as a mistake if 32 n² bytes are
   more than the memory of the machine or its container, or than `STET_MEMORY` if that's set.

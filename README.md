@@ -17,14 +17,13 @@ size   Q   u   d   L   e   N
 ```
 
 An assignment's size is the largest magnitude of its charges. `--limit N` replaces the file's size
-limit, and `-` in place of a file reads standard input. This finds five charges of which none is 0:
-
-    tmp/charges examples/five-fermions.txt --limit 10 | grep -vw 0
+limit, and `-` in place of a file reads standard input.
 
 If there's nothing to list, it says that there's nothing within the limit. Only when the linear sums
-alone force every charge to be zero does it say that there's nothing of any size. It exits with 0 for
-any of those answers, 1 for a mistake in the problem, and 2 for a wrong option or an unreadable file.
-If its output can't be written, as on a full disk, it exits with 101, or 141 for a closed pipe.
+alone force every charge to be zero does it say that there's nothing of any size. Couplings never
+lead to that, even if they contradict each other. It exits with 0 for any of those answers, 1 for a
+mistake in the problem, and 2 for a wrong option or an unreadable file. If its output can't be
+written, as on a full disk, it exits with 101, or 141 for a closed pipe.
 
 ## Writing a problem
 
@@ -44,12 +43,70 @@ Particles are interchangeable if they have the same multiplicity and the same we
 copies always do. Assignments count as one if they differ only by swapping such particles, or by a
 common factor, which may be negative.
 
+## Couplings and scalars
+
+`allow:` and `forbid:` take terms as a sum does, but a name may appear more than once, and
+multiplicity isn't counted. Each term stands for its weight times the charge of any one copy of its
+particle. Terms choose independently, and may choose the same copy. `allow` is met if some choice
+totals exactly zero, and `forbid` if none does. Only assignments that meet every such line are listed.
+
+**To ask for a chiral set,** forbid a bare mass. `forbid: x` would rule out a zero charge, and
+`forbid: x + x` rules out opposite pairs as well. This is examples/chiral.txt:
+
+```text
+limit 20
+particle x copies 5
+sum charges
+sum cubes
+forbid: x + x
+```
+```text
+3 assignments with charges from -20 to 20:
+size  x.1  x.2  x.3  x.4  x.5
+   9    9    5    1   -7   -8
+  10   10    4    2   -7   -9
+  20   20   14    1  -17  -18
+```
+
+With several particles, forbid each pair that could have a mass, as in `forbid: x + y`.
+
+`scalar NAME`, with an optional `copies`, lists a particle that's in no sum, not even one with no
+terms. Its charges count like any others toward the size, the limit and the common factor.
+
+**To ask for the Standard Model's couplings to a Higgs,** add these lines to examples/one-family.txt,
+as examples/higgs.txt does:
+
+```text
+scalar H
+allow: Q + u + H
+allow: Q + d - H
+allow: L + e - H
+forbid: N + N
+```
+```text
+4 assignments with charges from -4 to 4:
+size   Q   u   d   L   e   N   H
+   1   0   1  -1   0  -1   1  -1
+   3   1  -1  -1  -3   3   3   0
+   4   1  -2   0  -3   4   2   1
+   4   1   0  -2  -3   2   4  -1
+```
+
+With three families, each `allow` asks that at least one choice of families can couple.
+
+A scalar, and any particle that a coupling names, is interchangeable only with its own copies.
+
 ## How it searches
 
 The linear sums are solved first, over the integers. The freedom that's left is searched one unknown
 at a time, in the order of the particles. The last unknown of each sum of squares or cubes isn't
 guessed, but found as an integer root of a polynomial, so list last any particle that only some of
 those sums mention. All arithmetic is exact, and moves to wider integers when it has to.
+
+Couplings are tested on each assignment as it's found, so those that they drop take no memory. They
+don't shorten the search: a scalar's charge is guessed even if an `allow` fixes it, so list scalars
+last. A coupling's test keeps each distinct total of its terms, which is costly only if it has dozens
+of terms with different weights, for particles with several copies.
 
 The time grows as a power of the limit, with one factor for each unknown that has to be guessed. The
 catalog is held in memory until the search ends, so one that outgrows memory gets the run killed with
@@ -60,6 +117,7 @@ On four cores, from the fastest machine that was tried to the slowest:
 |-|-:|-:|-:|-:|
 | examples/five-fermions.txt | 1000 | 307,838 | 6 to 16 s | 45 MB |
 | examples/three-families.txt, with 18 charges | 7 | 1,358,387 | 14 to 33 s | 310 MB |
+| The same with the Higgs's lines above, on one machine | 7 | 954,197 | 34 s | 220 MB |
 
 ## What's proved and what's tested
 
@@ -70,27 +128,33 @@ Stet's own libraries, such as its big integers. `stet prove --list-claims` lists
 **Proved of the problem that's solved** (`to_problem` in src/written.stet):
 - It has one charge for each copy of each particle, under that copy's name, and the limit you gave.
 - Each of its sums is yours, with your weights, fractions and multiplicities, times a positive number.
-- Two charges may be swapped just if their particles have the same multiplicity and the same weight in
-  every sum.
+  One with no terms leaves out the scalars.
+- Each of its couplings is yours, with your weights and fractions, times a positive number.
+- Two charges may be swapped just if they're copies of one particle, or else neither particle is a
+  scalar or named in a coupling, and they have the same multiplicity and the same weight in every sum.
 
 **Proved of its answer** (`solve` in src/solve.stet):
 - It's "nothing of any size" exactly when only zeros cancel the linear sums, however large the charges.
-- Otherwise no assignment is missing. If charges within the limit cancel every sum and aren't all zero,
-  then a common factor and swaps turn them into a listed assignment. This covers the linear solver, the
-  bounds, the polynomials and their roots, the move to wider integers and the split among the cores.
+- Otherwise no assignment is missing. If charges within the limit cancel every sum, meet every coupling
+  and aren't all zero, then a common factor and swaps turn them into a listed assignment. This covers
+  the linear solver, the bounds, the polynomials and their roots, the test of the couplings, the move
+  to wider integers and the split among the cores.
+- A common factor and swaps never change whether the couplings are met.
 
-**Checked on every run,** before anything is printed: each assignment makes every sum zero, is within
-the limit and is in one standard form, and the catalog is in order of size with no repeats. The program
-stops if that fails. It's proved that the check is exact, however large the numbers, and that no two
-different assignments in that form are related by a factor and swaps.
+**Checked on every run,** before anything is printed: each assignment makes every sum zero, meets every
+`allow` and `forbid`, is within the limit and is in one standard form, and the catalog is in order of
+size with no repeats. The program stops if that fails. It's proved that the check is exact, however
+large the numbers, and that no two different assignments in that form are related by a factor and swaps.
 
 **Only tested:**
-- Reading the file's text into particles and terms, the options, the exit codes and printing.
+- Reading the file's text into particles and terms, and so refusing a scalar in a sum.
+- The options, the exit codes and printing.
 - That a run finishes: the search ends, and neither it nor the check stops the program.
-- Speed and memory, and so that the last unknown is found as a root and not by trying every value.
+- Speed and memory, and so that the last unknown is found as a root and not by trying every value, and
+  that dropped assignments aren't kept.
 - The order of the columns, and of assignments that have the same size.
 
 The tests write out random problems, and compare the printed table with a model that tries every
 assignment. They draw copies, fractions and sums with no terms, from two charges with a limit of up to
-400 to nine with a limit of 1. The built program is also run on larger problems with known answers,
-such as three families of the Standard Model.
+400 to nine with a limit of 1, and scalars and couplings for up to six charges. The built program is
+also run on larger problems with known answers, such as three families of the Standard Model.
