@@ -1,30 +1,37 @@
 # Notes
 
 ## Open questions about the spec
-None.
+1. Should different limits keep two particles from being interchangeable? The ticket that added them
+   doesn't say so, and rule 2 below forbids listing a swap twice, so they don't. With `particle a limit 1`,
+   `particle b` and a limit of 2, (1, 0) is listed and (0, 1) isn't, and (1, 2) stands for (2, 1) too.
 
 ## Rules that must always hold
 1. Every assignment that I'm shown cancels my sums and meets each `allow` and `forbid` exactly,
    however large the numbers.
 2. I never see an assignment twice, rescaled or with interchangeable particles swapped.
-3. Every assignment within my limit that cancels my sums and meets my couplings is listed, up to a
-   common factor and swaps, and none beyond my limit is.
+3. Every assignment within my limits that cancels my sums and meets my couplings is listed, up to a
+   common factor and swaps. I'm never shown a charge beyond the problem's limit or its particle's.
 4. The smallest assignments come first.
 5. I'm told that nothing exists at any size only when my linear sums alone rule everything out, so
    never because of couplings, and never if there's a scalar. Any other empty search is reported as
-   empty within my limit.
+   empty within my limits.
+6. A problem in which no particle's limit is below the problem's has the answer and the speed that it
+   would have with no such limits.
 
 ## Other rules
 - Giving every particle, scalars included, the charge 0 isn't counted as an assignment.
-- The limit bounds the magnitude of each charge, once common factors are removed.
+- A limit bounds the magnitude of each charge, once common factors are removed.
+- A particle's own limit shortens the search, and doesn't only sift its results.
+- The heading and the message for an empty search name each particle whose limit is below the
+  problem's, in the file's order, even if the columns are in another.
 - A swap that works only if whole sets of particles, or the sums themselves, trade places isn't
   folded. So `sum charges: a + b` and `sum charges: c + d` list both (1, -1, 0, 0) and (0, 0, 1, -1).
 - A coupling's term keeps its particle from being swapped with others even if its weight is 0, or
   another term cancels it.
 - Zero charges and opposite pairs are listed unless they're forbidden.
 - A catalog's length has no bound.
-- Of equivalent assignments, the one that's printed has no common factor, has interchangeable charges
-  in descending order, and has the overall sign that puts it later in dictionary order.
+- Of equivalent assignments that are within the limits and have no common factor, the one that's
+  printed is the last in dictionary order. So interchangeable charges descend, unless their limits differ.
 - Assignments of one size are ordered by the total of their magnitudes, and then in dictionary order.
 - Columns follow the file's order, except that a particle moves up beside the earlier ones that it's
   interchangeable with.
@@ -38,6 +45,7 @@ None.
 - A line, and any comment on it, ends at LF, CR LF, CR, or another of Unicode's line breaks: VT, FF,
   NEL, U+2028 or U+2029.
 - A sum with no terms also covers particles that are listed below it.
+- A particle or a scalar may be given `limit` once, and it has to be 1 or more.
 - Each number in a file has to be below 2^63. What's computed from them has no limit.
 - A problem with n charges, counting copies and scalars, is refused as a mistake if 32 n² bytes are
   more than the memory of the machine or its container, or than `STET_MEMORY` if that's set.
