@@ -23,10 +23,9 @@ pub spec fn is_zero(sum: Sum, charges: [Int]) -> Bool {
   charges.size == sum.coefficients.size and total(sum, charges, charges.size) == 0
 }
 
-// The charges are within the limit, cancel every sum, and aren't all zero.
+// The charges are within their limits, cancel every sum, and aren't all zero.
 pub spec fn is_solution(problem: Problem, charges: [Int]) -> Bool {
-  charges.size == problem.width()
-    and every charge in charges { -problem.limit <= charge <= problem.limit }
+  problem.is_within_limits(charges)
     and every sum in problem.sums { is_zero(sum, charges) }
     and any charge in charges { charge != 0 }
 }

@@ -28,7 +28,8 @@ pub spec fn is_sound(problem: Problem, entries: [Entry]) -> Bool {
   }
 }
 
-// Every solution within the limit that meets the couplings, in any form, is equivalent to an entry.
+// Every solution within the limits that meets the couplings, in any form, is equivalent to an
+// entry.
 pub spec fn is_complete(problem: Problem, entries: [Entry]) -> Bool {
   every solution: Point {
     if cancel.is_solution(problem, solution.entries)
@@ -52,11 +53,10 @@ pub spec fn has_every_answer(problem: Problem, entries: [Entry]) -> Bool {
   }
 }
 
-// The charges are within the limit, cancel every sum, meet every coupling, and are in standard
+// The charges are within their limits, cancel every sum, meet every coupling, and are in standard
 // form.
 pub spec fn is_answer(problem: Problem, charges: [Int]) -> Bool {
-  charges.size == problem.width()
-    and every charge in charges { -problem.limit <= charge <= problem.limit }
+  problem.is_within_limits(charges)
     and every sum in problem.sums { cancel.is_zero(sum, charges) }
     and problem.has_couplings_met(charges)
     and standard.has_standard_form(problem, charges)
@@ -99,8 +99,7 @@ fn checked_entry(problem: Problem, take charges: List<Int>) -> Entry {
 fn passes(problem: Problem, charges: [Int]) -> Bool {
   claim result == is_answer(problem, charges)
 
-  charges.size == problem.width()
-    and charges.all(charge => -problem.limit <= charge <= problem.limit)
+  problem.limits_accept(charges)
     and problem.sums.all(sum => cancel.cancels(sum, charges))
     and problem.couplings_accept(charges)
     and standard.is_standard(problem, charges)

@@ -1,3 +1,4 @@
+import ./problem { Particle }
 import ./samples { coupling_of, fermions }
 
 test "entries are ordered by their largest charge, and then by their total" {
@@ -27,4 +28,11 @@ test "the check refuses an answer that misses a coupling" {
   expect passes(forbidding, chiral) and not passes(forbidding, paired)
   allowing = fermions(5, 9, [coupling_of(:allow, [0, 0])])
   expect passes(allowing, paired) and not passes(allowing, chiral)
+}
+
+test "the check refuses a charge beyond its particle's limit" {
+  particles = [Particle { name: "a" }, Particle { name: "b", multiplicity: 2, limit: 2 }]
+  (problem, sign) = (Problem(particles, [], 5), each(1, -1))
+  expect passes(problem, [5, sign * 2])
+  expect not passes(problem, [5, sign * 3])
 }

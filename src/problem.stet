@@ -13,22 +13,25 @@ pub type Power = charges | squares | cubes
 pub data Sum { power: Power, coefficients: List<Integer> }
 
 // Each copy has a charge of its own, which is shared by `multiplicity` states. A scalar is in no
-// sum.
+// sum. `limit` is the particle's own, if it has one.
 pub data Particle {
   name: Text,
   multiplicity: Positive = 1,
   copies: Positive = 1,
   is_scalar: Bool = false,
+  limit: Positive? = none,
 }
 
 // The positions from `start` up to `end`, whose charges are interchangeable.
 pub data Group { start: Size, end: Size }
 
-// `particle_at`, `names` and `groups` have an item for each position, so a group of three is there
-// three times. No sum or coupling tells a group's positions apart.
+// `particle_at`, `names`, `limits` and `groups` have an item for each position, so a group of three
+// is there three times. No sum or coupling tells a group's positions apart, but their limits may
+// differ.
 pub data Problem {
   particle_at: List<Int>,
   names: List<Text>,
+  limits: List<Positive>,
   groups: List<Group>,
   sums: List<Sum>,
   couplings: List<Coupling>,
@@ -36,6 +39,8 @@ pub data Problem {
 }
   where particle_at.size == groups.size,
     names.size == groups.size,
+    limits.size == groups.size,
+    every each in limits { each <= limit },
     every sum in sums { sum.coefficients.size == groups.size },
     every i, group in groups { group.start <= i < group.end <= groups.size },
     every group in groups {
@@ -78,6 +83,17 @@ spec fn Particle.names_copy(self, number: Int, name: Str) -> Bool {
   }
 }
 
+// Each position has the problem's limit, or its particle's if that's lower.
+pub spec fn Problem.has_limits_for(self, particles: [Particle]) -> Bool {
+  every i, index in @particle_at {
+    if particles.get(index)?.limit is some(own) and own < @limit {
+      @limits[i] == own
+    } else {
+      @limits[i] == @limit
+    }
+  }
+}
+
 // The particle is interchangeable only with its own copies.
 pub spec fn stands_alone(particles: [Particle], couplings: [Coupling], index: Int) -> Bool {
   particles.get(index)?.is_scalar == true or is_coupled(couplings, index)
@@ -109,6 +125,7 @@ pub fn Problem.new(
 ) -> Problem {
   require every sum in sums { sum.coefficients.size == particles.size }
   claim result.limit == limit, result.couplings == couplings, result.has_positions_for(particles)
+  claim result.has_limits_for(particles)
 
   // Each position has its particle's coefficients.
   claim result.sums.size == sums.size and every s, sum in result.sums {
@@ -154,7 +171,8 @@ pub fn Problem.new(
     coefficients: particle_at.map(i => sum.coefficients[i]),
   })
 
-  Problem { particle_at, names, groups, sums: expanded, couplings, limit }
+  limits: List<Positive> = particle_at.map(i => min(particles[i].limit else limit, limit))
+  Problem { particle_at, names, limits, groups, sums: expanded, couplings, limit }
 }
 
 // Adds a position for each copy of each member.
@@ -244,6 +262,16 @@ fn interchangeable_sets(
 
   proof keys_partition(sets, particles, sums, couplings)
   sets.values()
+}
+
+pub spec fn Problem.is_within_limits(self, charges: [Int]) -> Bool {
+  charges.size == @width() and every i, charge in charges { -@limits[i] <= charge <= @limits[i] }
+}
+
+pub fn Problem.limits_accept(self, charges: [Int]) -> Bool {
+  claim result == @is_within_limits(charges)
+
+  charges.size == @width() and every i, charge in charges { -@limits[i] <= charge <= @limits[i] }
 }
 
 pub spec fn Problem.has_couplings_met(self, charges: [Int]) -> Bool {

@@ -40,3 +40,16 @@ test "a different multiplicity keeps particles apart, even if weights make up fo
   particles = [Particle { name: "a", multiplicity: 2 }, Particle { name: "b" }]
   expect spans(Problem(particles, [sum_of(:charges, [2, 2])], 1)) == [(0, 1), (1, 2)]
 }
+
+test "each position has the lower of its particle's limit and the problem's, in the same group" {
+  particles = [
+    Particle { name: "a", copies: 2, limit: 1 },
+    Particle { name: "b", multiplicity: 2, limit: 4 },
+    Particle { name: "c", limit: 6 },
+    Particle { name: "d" },
+  ]
+  problem = Problem(particles, [], 5)
+  expect problem.names == ["a.1", "a.2", "c", "d", "b"]
+  expect problem.limits == [1, 1, 5, 5, 4]
+  expect spans(problem) == [(0, 4), (0, 4), (0, 4), (0, 4), (4, 5)]
+}

@@ -10,7 +10,7 @@ part proofs/solve
 
 pub type Outcome =
   | ruled_out              // The linear sums alone force every charge to be zero.
-  | searched(List<Entry>)  // All that there is within the limit, which may be nothing.
+  | searched(List<Entry>)  // All that there is within the limits, which may be nothing.
 
 // However large the charges may be, only zeros cancel all the linear sums.
 spec fn linear_sums_force_zero(problem: Problem) -> Bool {

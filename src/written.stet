@@ -108,7 +108,7 @@ pub fn to_problem(
   couplings: [WrittenCoupling],
   limit: Positive,
 ) -> Problem {
-  claim result.limit == limit, result.has_positions_for(particles)
+  claim result.limit == limit, result.has_positions_for(particles), result.has_limits_for(particles)
 
   // Each sum is the written one times a positive number, so the same charges cancel it.
   claim result.sums.size == sums.size and every s, sum in sums {
