@@ -1,4 +1,5 @@
-// Among assignments that differ only by a common factor or by swaps, just one is in standard form.
+// Among assignments within the limits that differ only by a common factor or by swaps, just one is
+// in standard form.
 import ./cancel { is_solution }
 import ./coupling
 import ./problem { Group, Problem, Sum, is_coupled }
@@ -74,13 +75,31 @@ pub spec fn has_standard_equivalent(problem: Problem, charges: [Int]) -> Bool {
   }
 }
 
-// The charges don't rise within any group, aren't before their negatives in dictionary order, and
-// have no common factor. The last of those rules out all zeros.
+// The charges are within their limits and have no common factor, which rules out all zeros. No
+// variant of them is later in dictionary order.
 pub spec fn has_standard_form(problem: Problem, charges: [Int]) -> Bool {
-  charges.size == problem.width()
-    and descends(problem, charges)
-    and not is_before_negative(problem, charges)
-    and are_coprime(charges)
+  problem.is_within_limits(charges) and is_last_variant(problem, charges) and are_coprime(charges)
+}
+
+spec fn is_last_variant(problem: Problem, charges: [Int]) -> Bool {
+  opaque
+
+  every other: Point {
+    if is_variant(problem, charges, other.entries) { not is_before(charges, other.entries) }
+  }
+}
+
+// Swaps turn the charges, or their negatives, into others that are within the limits.
+spec fn is_variant(problem: Problem, charges: [Int], other: [Int]) -> Bool {
+  problem.is_within_limits(other)
+    and (is_rearranged(problem, charges, other)
+      or is_rearranged(problem, scaled(charges, -1), other))
+}
+
+spec fn is_before(a: [Int], b: [Int]) -> Bool {
+  a.size == b.size and any i in 0..a.size {
+    a[i] < b[i] and every j in 0..i { a[j] == b[j] }
+  }
 }
 
 spec fn descends(problem: Problem, charges: [Int]) -> Bool {
@@ -109,12 +128,46 @@ spec fn divides_all(factor: Int, charges: [Int]) -> Bool {
 }
 
 pub fn is_standard(problem: Problem, charges: [Int]) -> Bool {
-  require charges.size == problem.width(), every charge in charges { charge > Int.min_value() }
+  require problem.limits_accept(charges)
   claim result == has_standard_form(problem, charges)
 
-  is_descending(problem, charges)
-    and beats_negative(problem, charges)
-    and common_factor(charges) == 1
+  // If no swap can break a limit, the last arrangement is known without looking for it.
+  is_last = if has_even_limits(problem) {
+    is_descending(problem, charges) and beats_negative(problem, charges)
+  } else {
+    charges == last_arrangement(problem, charges)
+      and charges >= last_arrangement(problem, charges.map(charge => -charge))
+  }
+
+  is_last and common_factor(charges) == 1
+}
+
+fn has_even_limits(problem: Problem) -> Bool {
+  every i, group in problem.groups { problem.limits[i] == problem.limits[group.start] }
+}
+
+// Of all that swaps can make of the charges within the limits, returns the last in dictionary
+// order.
+fn last_arrangement(problem: Problem, charges: [Int]) -> List<Int> {
+  var arranged = copy charges
+  loop {
+    var has_swapped = false
+    for i, group in problem.groups {
+      for j in i + 1..group.end {
+        if is_out_of_order(arranged[i], problem.limits[i], arranged[j], problem.limits[j]) {
+          arranged.swap(i, j)
+          has_swapped = true
+        }
+      }
+    }
+
+    if not has_swapped { return arranged }
+  }
+}
+
+// The second charge is the greater, and each is within the other's limit.
+fn is_out_of_order(first: Int, first_limit: Int, second: Int, second_limit: Int) -> Bool {
+  -second_limit <= first < second <= first_limit
 }
 
 fn is_descending(problem: Problem, charges: [Int]) -> Bool {
