@@ -20,8 +20,8 @@ pub data Stage<N: Whole> {
 // A nonzero entry of the stage's basis vector.
 pub data Move<N: Whole> { position: Size, step: N }
 
-// The inequality's slack grows by `slope`, which isn't zero, with each multiple.
-pub data Bound<N: Whole> { inequality: Inequality, slope: N }
+// The inequality's slack, under `limit`, grows by `slope`, which isn't zero, with each multiple.
+pub data Bound<N: Whole> { inequality: Inequality, limit: N, slope: N }
 
 // A sum of squares or cubes, without its zero terms.
 pub data Equation<N: Whole> { power: Power, terms: List<Term<N>> } where power != :charges
@@ -50,6 +50,14 @@ pub type Inequality =
   | not_above_previous(start: Size, end: Size)
   | total_not_negative(first: Size, second: Size)
 
+// The limit that the inequality is about, or 0 if it's about none.
+fn Inequality.limit_in(self, problem: Problem) -> Int {
+  match self {
+    :not_above_limit(position) | :not_below_limit(position, _) => problem.limits[position]
+    :not_above_previous(_, _) | :total_not_negative(_, _) => 0
+  }
+}
+
 // The inequality holds if this is zero or more.
 pub spec fn Inequality.exact_slack(self, charges: [Int], limit: Int) -> Int {
   match self {
@@ -69,17 +77,17 @@ spec fn total_above(charges: [Int], start: Int, end: Int, level: Int) -> Int {
 }
 
 // Cutting off the charges that break the inequality loses no answer.
-spec fn Inequality.is_necessary(self, problem: Problem) -> Bool {
+spec fn Inequality.is_necessary(self, problem: Problem, limit: Int) -> Bool {
   opaque
 
   every answer: Point {
-    if is_answer(problem, answer.entries) { @exact_slack(answer.entries, problem.limit) >= 0 }
+    if is_answer(problem, answer.entries) { @exact_slack(answer.entries, limit) >= 0 }
   }
 }
 
-pub spec fn Stage.is_in_bounds(self, charges: [Int], multiple: Int, limit: Int) -> Bool {
+pub spec fn Stage.is_in_bounds(self, charges: [Int], multiple: Int) -> Bool {
   every bound in @bounds {
-    bound.inequality.exact_slack(charges, limit) + multiple * bound.slope.worth() >= 0
+    bound.inequality.exact_slack(charges, bound.limit.worth()) + multiple * bound.slope.worth() >= 0
   }
 }
 
@@ -113,7 +121,7 @@ pub spec fn Route.rest(self) -> Route {
 }
 
 // Starting from these charges, the route gets past every stage's bounds and equations to its end.
-pub spec fn Route.is_open<N: Whole>(self, stages: [Stage<N>], charges: [Int], limit: Int) -> Bool {
+pub spec fn Route.is_open<N: Whole>(self, stages: [Stage<N>], charges: [Int]) -> Bool {
   opaque
 
   decreases stages.size
@@ -122,10 +130,10 @@ pub spec fn Route.is_open<N: Whole>(self, stages: [Stage<N>], charges: [Int], li
   multiple = @multiples.first()?.value else return false
   stage = stages[0]
   next = shifted(charges, multiple, stage.moves)
-  stage.is_in_bounds(charges, multiple, limit)
+  stage.is_in_bounds(charges, multiple)
     and stage.is_solved(charges, multiple)
     and stage.is_solved(next, 0)
-    and @rest().is_open(stages[1..], next, limit)
+    and @rest().is_open(stages[1..], next)
 }
 
 pub spec fn Stage.is_solved(self, charges: [Int], multiple: Int) -> Bool {
@@ -147,8 +155,8 @@ pub spec fn step_at<N: Whole>(steps: [Move<N>], position: Int) -> Int {
   steps.sum(move => if move.position == position { move.step.worth() } else { 0 })
 }
 
-pub spec fn has_route<N: Whole>(stages: [Stage<N>], start: [Int], end: [Int], limit: Int) -> Bool {
-  any route: Route { route.end == end and route.is_open(stages, start, limit) }
+pub spec fn has_route<N: Whole>(stages: [Stage<N>], start: [Int], end: [Int]) -> Bool {
+  any route: Route { route.end == end and route.is_open(stages, start) }
 }
 
 // If the basis is in echelon form, each stage is the last to move some charge, and so has a bound
@@ -160,7 +168,7 @@ pub fn stages<N: Whole>(problem: Problem, basis: [Vector]) -> List<Stage<N>> {
   claim if succeeds {
     every answer: Point {
       if is_answer(problem, answer.entries) and spans(basis, answer.entries) {
-        has_route(result, span.origin(problem.width()), answer.entries, problem.limit)
+        has_route(result, span.origin(problem.width()), answer.entries)
       }
     }
   }
@@ -170,7 +178,8 @@ pub fn stages<N: Whole>(problem: Problem, basis: [Vector]) -> List<Stage<N>> {
     invariant all_fit(planned, problem, basis)
 
     last = basis.find_last_where(vector => not slope(inequality, vector).is_zero()) else continue
-    bound = Bound { inequality, slope: N.narrowed(slope(inequality, basis[last])) }
+    limit = N.exactly(inequality.limit_in(problem))
+    bound = Bound { inequality, limit, slope: N.narrowed(slope(inequality, basis[last])) }
 
     // Later stages leave the inequality alone, so this one settles it.
     prove every later in last + 1..basis.size {
@@ -192,33 +201,51 @@ pub fn stages<N: Whole>(problem: Problem, basis: [Vector]) -> List<Stage<N>> {
   planned
 }
 
-// These hold for every assignment that's within the limit and in standard form. They also hold when
-// all the charges are zero, as every sum does, so a condition that no stage affects can be dropped.
+// These hold for every assignment that's within the limits and in standard form. They also hold
+// when all the charges are zero, as every sum does, so a condition that no stage affects can be
+// dropped.
 fn inequalities(problem: Problem) -> List<Inequality> {
-  claim every inequality in result { inequality.is_necessary(problem) }
+  claim every inequality in result {
+    inequality.is_necessary(problem, inequality.limit_in(problem))
+  }
 
   var all = List<Inequality>()
   for i, group in problem.groups {
     invariant every inequality in all { inequality.suits(problem) }
 
-    all.push(if i == group.start { :not_above_limit(i) } else { :not_above_previous(i, i + 1) })
+    // Neighbors in a group are sure to descend only if they have the same limit.
+    is_first = i == group.start or problem.limits[i - 1] != problem.limits[i]
+    all.push(if is_first { :not_above_limit(i) } else { :not_above_previous(i, i + 1) })
     all.push(:not_below_limit(i, i + 1))
 
     // These follow from the others. But the linear sums often fix a group's total long before its
     // charges, and then these cut off dead ends early.
-    if i + 1 < group.end {
-      all.push(:not_below_limit(i, group.end))
-      if i > group.start { all.push(:not_above_previous(i, group.end)) }
+    end = end_of_run(problem, i)
+    if i + 1 < end {
+      all.push(:not_below_limit(i, end))
+      if not is_first { all.push(:not_above_previous(i, end)) }
     }
   }
 
   // Without this, the assignment's negative would start with a larger charge.
-  if problem.groups.first() is some(group) { all.push(:total_not_negative(0, group.end - 1)) }
-  prove every inequality in all { inequality.is_necessary(problem) } by {
+  if problem.width() > 0 { all.push(:total_not_negative(0, end_of_run(problem, 0) - 1)) }
+  prove every inequality in all {
+    inequality.is_necessary(problem, inequality.limit_in(problem))
+  } by {
     necessary_if_suited(problem, inequality)
   }
 
   all
+}
+
+// Returns the first position from `start` on that has another group or another limit.
+fn end_of_run(problem: Problem, start: Size) -> Size {
+  var end = start + 1
+  while end < problem.groups[start].end and problem.limits[end] == problem.limits[start] {
+    end += 1
+  }
+
+  end
 }
 
 fn slope(inequality: Inequality, vector: Vector) -> Integer {

@@ -1,5 +1,7 @@
 import ./lattice
 import ./parse
+import ./problem { Particle }
+import ./samples { sum_of }
 
 test "a sum is solved as soon as its charges are settled" {
   problem =
@@ -12,5 +14,14 @@ test "a charge that a linear sum fixes bounds the stage that fixes it" {
   problem = parse.read_problem("particle a\nparticle b\nsum charges: 3 a + b", 5)
   [stage] = stages<Int>(problem, lattice.kernel([problem.sums[0].coefficients], 2))
     else panic("one direction is left")
-  expect stage.bounds.has(Bound { inequality: :not_below_limit(1, 2), slope: -3 })
+  expect stage.bounds.has(Bound { inequality: :not_below_limit(1, 2), limit: 5, slope: -3 })
+}
+
+test "each charge is bounded by its own limit" {
+  particles = [Particle { name: "a", limit: 2 }, Particle { name: "b" }]
+  problem = Problem(particles, [sum_of(:cubes, [1, each(1, 2)])], 5)
+  [first, second] = stages<Int>(problem, lattice.kernel([], 2)) else panic("both are free")
+  expect first.bounds.has(Bound { inequality: :not_above_limit(0), limit: 2, slope: -1 })
+  expect first.bounds.has(Bound { inequality: :not_below_limit(0, 1), limit: 2, slope: 1 })
+  expect second.bounds.has(Bound { inequality: :not_above_limit(1), limit: 5, slope: -1 })
 }

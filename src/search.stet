@@ -24,7 +24,7 @@ spec fn has_every_answer(found: [List<Int>], problem: Problem, basis: [Vector]) 
   }
 }
 
-// Returns the standard assignments within the limit that are in the basis's lattice, cancel the
+// Returns the standard assignments within the limits that are in the basis's lattice, cancel the
 // sums of squares and cubes, and meet the couplings. It uses the narrowest integers that don't
 // overflow.
 pub fn assignments(problem: Problem, basis: [Vector]) -> List<List<Int>> {
@@ -50,7 +50,7 @@ fn search_in<N: Whole>(problem: Problem, basis: [Vector]) -> List<List<Int>> {
   stages = plan.stages<N>(problem, basis)
   origin = Walk<N> { charges: List.filled(problem.width(), N.exactly(0)), found: [] }
   prove worths(origin.charges) == span.origin(problem.width())
-  (low, high) = origin.multiples(problem, stages)
+  (low, high) = origin.multiples(stages)
   found = origin.search_on_all_cores(problem, stages, low, high)
   proof whole_range_is_enough(
     found,
@@ -80,7 +80,7 @@ spec fn leads_to_answer<N: Whole>(
 ) -> Bool {
   opaque
 
-  route.is_open(stages, start, problem.limit) and is_answer(problem, route.end)
+  route.is_open(stages, start) and is_answer(problem, route.end)
 }
 
 // Every answer that a first multiple from `low` to `high` leads to has been found.
@@ -176,7 +176,7 @@ fn Walk.descend(edit self, problem: Problem, stages: [Stage<N>]) {
 
   proof first_steps(problem, stages, start)
   if stages.is_empty() { return @record(problem) }
-  (low, high) = @multiples(problem, stages)
+  (low, high) = @multiples(stages)
   if not high.is_below(low) { @try_multiples(problem, stages, low, high) }
 }
 
@@ -207,14 +207,9 @@ fn Walk.try_multiples(edit self, problem: Problem, stages: [Stage<N>], low: N, h
 }
 
 // If a multiple is the only one that isn't zero, it's a common factor, so it has to be 1 or -1.
-spec fn is_worth_trying<N: Whole>(
-  stages: [Stage<N>],
-  charges: [Int],
-  multiple: Int,
-  limit: Int,
-) -> Bool {
+spec fn is_worth_trying<N: Whole>(stages: [Stage<N>], charges: [Int], multiple: Int) -> Bool {
   stages.size > 0
-    and stages[0].is_in_bounds(charges, multiple, limit)
+    and stages[0].is_in_bounds(charges, multiple)
     and if stages.size == 1 and span.is_origin(charges) { -1 <= multiple <= 1 }
 }
 
@@ -223,11 +218,11 @@ spec fn reaches<N: Whole>(reach: N?, distance: Int) -> Bool {
 }
 
 // Returns the least and the greatest multiple that are worth trying at the next stage.
-fn Walk.multiples(self, problem: Problem, stages: [Stage<N>]) -> (N, N) {
+fn Walk.multiples(self, stages: [Stage<N>]) -> (N, N) {
   spec charges = worths(@charges)
   claim if succeeds {
     every x: Multiple {
-      if is_worth_trying(stages, charges, x.value, problem.limit) {
+      if is_worth_trying(stages, charges, x.value) {
         result.0.worth() <= x.value <= result.1.worth()
       }
     }
@@ -239,15 +234,14 @@ fn Walk.multiples(self, problem: Problem, stages: [Stage<N>]) -> (N, N) {
     (down, up) = (N.exactly(1), N.exactly(1))
   }
 
-  limit = N.exactly(problem.limit)
   for bound in stages[0].bounds {
     invariant every x: Multiple {
-      if is_worth_trying(stages, charges, x.value, problem.limit) {
+      if is_worth_trying(stages, charges, x.value) {
         reaches(down, -x.value) and reaches(up, x.value)
       }
     }
 
-    slack = bound.inequality.slack(@charges, limit)
+    slack = bound.inequality.slack(@charges, bound.limit)
     if bound.slope.signum() > 0 {
       tighten(edit down, slack.over(bound.slope))
     } else {

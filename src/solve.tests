@@ -1,5 +1,6 @@
 import ./parse
-import ./samples { coupling_of, fermions }
+import ./problem { Particle }
+import ./samples { coupling_of, fermions, sum_of }
 
 fn listed(problem: Problem) -> List<List<Int>> {
   :searched(entries) = solve(problem) else panic("the linear sums leave some freedom")
@@ -54,4 +55,11 @@ test "charges whose cubes outgrow 64 or 128 bits are still exact" {
   expect listed(abc([line[0], line[1], "cubes: a + b"], huge)) == [[huge, -huge, 1]]
   expect listed(abc([line[0], line[1], "cubes: a + b"], huge - 1)).is_empty()
   expect listed(abc([line[0], line[1], "cubes"], huge)).is_empty()
+}
+
+test "interchangeable particles with different limits give each assignment once" {
+  (tight, wide) = (Particle { name: "a", limit: 1 }, Particle { name: "b", copies: 2 })
+  sums = [sum_of(:charges, [1, 1])]
+  expect listed(Problem([tight, wide], sums, 3)) == [[1, 0, -1], [1, 1, -2], [1, 2, -3]]
+  expect listed(Problem([wide, tight], sums, 3)) == [[1, 0, -1], [2, -1, -1], [3, -2, -1]]
 }

@@ -14,11 +14,11 @@ spec fn Inequality.suits(self, problem: Problem) -> Bool {
 
 proof fn necessary_if_suited(problem: Problem, inequality: Inequality) {
   require inequality.suits(problem)
-  claim inequality.is_necessary(problem)
+  claim inequality.is_necessary(problem, inequality.limit_in(problem))
 
   prove every answer: Point {
     if is_answer(problem, answer.entries) {
-      inequality.exact_slack(answer.entries, problem.limit) >= 0
+      inequality.exact_slack(answer.entries, inequality.limit_in(problem)) >= 0
     }
   } by {
     if inequality is :not_above_previous(start, end) {
@@ -54,7 +54,7 @@ spec fn Bound.fits(self, problem: Problem, basis: [Vector], k: Int) -> Bool {
 
   require 0 <= k < basis.size
 
-  @inequality.is_necessary(problem)
+  @inequality.is_necessary(problem, @limit.worth())
     and @slope.worth() == @inequality.exact_slack(values(basis[k]), 0)
     and every later in k + 1..basis.size { @inequality.exact_slack(values(basis[later]), 0) == 0 }
 }
@@ -93,7 +93,7 @@ proof fn routes_from_origin<N: Whole>(planned: [Stage<N>], problem: Problem, bas
   require all_fit(planned, problem, basis), have_width(basis, problem.width())
   claim every answer: Point {
     if is_answer(problem, answer.entries) and spans(basis, answer.entries) {
-      has_route(planned, span.origin(problem.width()), answer.entries, problem.limit)
+      has_route(planned, span.origin(problem.width()), answer.entries)
     }
   } by {
     route_from(planned, problem, basis, 0, span.origin(problem.width()), answer)
@@ -113,19 +113,19 @@ proof fn route_from<N: Whole>(
   require is_answer(problem, answer.entries), start.size == problem.width()
   require spans(basis[k..], moved(answer.entries, -1, start))
   decreases basis.size - k
-  claim has_route(planned[k..], start, answer.entries, problem.limit)
+  claim has_route(planned[k..], start, answer.entries)
 
   gap = moved(answer.entries, -1, start)
   span.has_first_multiple(basis[k..], gap)
   if k == basis.size {
     route = Route { multiples: [], end: answer.entries }
     prove start == answer.entries
-    prove route.is_open(planned[k..], start, problem.limit)
+    prove route.is_open(planned[k..], start)
   } else {
     prove basis[k..][1..] == basis[k + 1..], identical(planned[k..][1..], planned[k + 1..])
     prove every x: Multiple {
       if spans(basis[k + 1..], moved(gap, -x.value, values(basis[k]))) {
-        has_route(planned[k..], start, answer.entries, problem.limit)
+        has_route(planned[k..], start, answer.entries)
       }
     } by {
       next = moved(start, x.value, values(basis[k]))
@@ -133,33 +133,25 @@ proof fn route_from<N: Whole>(
       prove next == shifted(start, x.value, planned[k].moves)
       route_from(planned, problem, basis, k + 1, next, answer)
       passes_stage(planned, problem, basis, k, start, x, answer)
-      one_stage_longer(planned[k..], start, x.value, answer.entries, problem.limit)
+      one_stage_longer(planned[k..], start, x.value, answer.entries)
     }
   }
 }
 
-proof fn one_stage_longer<N: Whole>(
-  planned: [Stage<N>],
-  start: [Int],
-  multiple: Int,
-  end: [Int],
-  limit: Int,
-) {
+proof fn one_stage_longer<N: Whole>(planned: [Stage<N>], start: [Int], multiple: Int, end: [Int]) {
   require planned.size > 0
-  require planned[0].is_in_bounds(start, multiple, limit), planned[0].is_solved(start, multiple)
+  require planned[0].is_in_bounds(start, multiple), planned[0].is_solved(start, multiple)
   require planned[0].is_solved(shifted(start, multiple, planned[0].moves), 0)
-  require has_route(planned[1..], shifted(start, multiple, planned[0].moves), end, limit)
-  claim has_route(planned, start, end, limit)
+  require has_route(planned[1..], shifted(start, multiple, planned[0].moves), end)
+  claim has_route(planned, start, end)
 
   next = shifted(start, multiple, planned[0].moves)
   prove every rest: Route {
-    if rest.end == end and rest.is_open(planned[1..], next, limit) {
-      has_route(planned, start, end, limit)
-    }
+    if rest.end == end and rest.is_open(planned[1..], next) { has_route(planned, start, end) }
   } by {
     route = Route { multiples: [Multiple { value: multiple }] + rest.multiples, end }
     prove route.rest() == rest
-    prove route.is_open(planned, start, limit) by { unfold route.is_open(planned, start, limit) }
+    prove route.is_open(planned, start) by { unfold route.is_open(planned, start) }
   }
 }
 
@@ -176,17 +168,17 @@ proof fn passes_stage<N: Whole>(
   require all_fit(planned, problem, basis), have_width(basis, problem.width()), 0 <= k < basis.size
   require is_answer(problem, answer.entries), start.size == problem.width()
   require spans(basis[k + 1..], moved(answer.entries, -1, moved(start, x.value, values(basis[k]))))
-  claim planned[k].is_in_bounds(start, x.value, problem.limit), planned[k].is_solved(start, x.value)
+  claim planned[k].is_in_bounds(start, x.value), planned[k].is_solved(start, x.value)
   claim planned[k].is_solved(moved(start, x.value, values(basis[k])), 0)
 
   next = moved(start, x.value, values(basis[k]))
   gap = moved(answer.entries, -1, next)
   prove moved(next, 1, gap) == answer.entries, moved(next, 0, values(basis[k])) == next
   prove every bound in planned[k].bounds {
-    bound.inequality.exact_slack(start, problem.limit) + x.value * bound.slope.worth() >= 0
+    bound.inequality.exact_slack(start, bound.limit.worth()) + x.value * bound.slope.worth() >= 0
   } by {
-    slack_is_linear(bound.inequality, start, x.value, values(basis[k]), problem.limit)
-    slack_is_linear(bound.inequality, next, 1, gap, problem.limit)
+    slack_is_linear(bound.inequality, start, x.value, values(basis[k]), bound.limit.worth())
+    slack_is_linear(bound.inequality, next, 1, gap, bound.limit.worth())
     slack_of_spanned(bound.inequality, basis[k + 1..], gap)
   }
 

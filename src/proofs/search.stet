@@ -12,7 +12,7 @@ spec fn starts_well<N: Whole>(
 
   multiple = route.multiples[0].value
   next = shifted(start, multiple, stages[0].moves)
-  is_worth_trying(stages, start, multiple, problem.limit)
+  is_worth_trying(stages, start, multiple)
     and stages[0].is_solved(start, multiple)
     and stages[0].is_solved(next, 0)
     and leads_to_answer(route.rest(), problem, stages[1..], next)
@@ -49,13 +49,11 @@ proof fn whole_range_is_enough<N: Whole>(
 ) {
   require stages.size > 0, covers_range(found, problem, stages, start, low, high)
   require every x: Multiple {
-    if is_worth_trying(stages, start, x.value, problem.limit) { low <= x.value <= high }
+    if is_worth_trying(stages, start, x.value) { low <= x.value <= high }
   }
 
   claim every route: Route {
-    if route.is_open(stages, start, problem.limit) and is_answer(problem, route.end) {
-      lists(found, route.end)
-    }
+    if route.is_open(stages, start) and is_answer(problem, route.end) { lists(found, route.end) }
   } by {
     first_step(route, problem, stages, start)
   }
