@@ -16,7 +16,7 @@ import ./solve
 //
 //     limit 10
 //     particle Q multiplicity 6 copies 3
-//     particle e
+//     particle e limit 3
 //     scalar H
 //     sum cubes
 //     sum charges: Q + 2 e
@@ -26,10 +26,11 @@ import ./solve
 //
 // Each copy has its own charge. Each term of a sum is multiplied by its particle's multiplicity,
 // and a scalar is in no sum. `allow` needs some choice of a copy for each term to total zero, and
-// `forbid` needs that none does.
+// `forbid` needs that none does. A particle or a scalar with `limit N` has charges from -N to N,
+// and the problem's limit still bounds them all.
 data Options {
   file: cli.FileOrDash,  // the problem, or - for standard input
-  limit: Positive?,      // search charges from -N to N, in place of the file's limit
+  limit: Positive?,      // search charges from -N to N, in place of the problem's limit
 }
 
 Options is cli.Cli { file as "FILE", limit as "-l --limit N" }

@@ -82,7 +82,7 @@ fn Draft.read_line(edit self, line: Str) {
   if scanner.skip_to_token() is not none { fail scanner.error("expected the end of the line") }
 }
 
-// NAME [multiplicity N] [copies N], with the last two in either order. A scalar has no
+// NAME [multiplicity N] [copies N] [limit N], with the last three in any order. A scalar has no
 // multiplicity.
 fn read_particle(edit scanner: Scanner, earlier: [Particle], is_scalar: Bool) -> Particle {
   name_start = token_start(edit scanner)
@@ -91,7 +91,7 @@ fn read_particle(edit scanner: Scanner, earlier: [Particle], is_scalar: Bool) ->
     fail scanner.error_at(name_start, "there's already a particle named {name}")
   }
 
-  var multiplicity: Positive? = none, copies: Positive? = none
+  var multiplicity: Positive? = none, copies: Positive? = none, limit: Positive? = none
   while scanner.skip_to_token() is not none {
     start = scanner.offset()
     word = read_word(edit scanner)
@@ -99,13 +99,14 @@ fn read_particle(edit scanner: Scanner, earlier: [Particle], is_scalar: Bool) ->
       "multiplicity" if is_scalar => fail scanner.error_at(start, "a scalar has no multiplicity")
       "multiplicity" if multiplicity is none => multiplicity = read_positive(edit scanner)
       "copies" if copies is none => copies = read_positive(edit scanner)
-      "multiplicity" | "copies" => fail scanner.error_at(start, "`{word}` is given twice")
-      _ if is_scalar => fail scanner.error_at(start, "expected `copies`")
-      else => fail scanner.error_at(start, "expected `multiplicity` or `copies`")
+      "limit" if limit is none => limit = read_positive(edit scanner)
+      "multiplicity" | "copies" | "limit" => fail scanner.error_at(start, "`{word}` is given twice")
+      _ if is_scalar => fail scanner.error_at(start, "expected `copies` or `limit`")
+      else => fail scanner.error_at(start, "expected `multiplicity`, `copies` or `limit`")
     }
   }
 
-  Particle { name, multiplicity: multiplicity else 1, copies: copies else 1, is_scalar }
+  Particle { name, multiplicity: multiplicity else 1, copies: copies else 1, is_scalar, limit }
 }
 
 // POWER [: TERM + TERM - TERM ...]

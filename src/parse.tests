@@ -37,6 +37,41 @@ test "a limit that's passed in replaces the file's, or supplies it" {
   expect read_problem(text, 9) == fermions(5, 9)
 }
 
+test "a particle's limit may come anywhere among its options" {
+  line = each(
+    "particle limit limit 2 copies 2 multiplicity 3",
+    "particle limit copies 2 limit 2 multiplicity 3",
+    "particle limit multiplicity 3 copies 2 limit 2",
+    "scalar limit limit 2 copies 2",
+    "scalar limit copies 2 limit 2",
+  )
+  expect read_problem("{line}\nscalar T\nlimit 5").limits == [2, 2, 5]
+}
+
+test "a limit that's passed in replaces only the problem's" {
+  text = "limit 5\nscalar R limit 2\nscalar S limit 7\nscalar T limit 9223372036854775807"
+  expect read_problem(text).limits == [2, 5, 5]
+  expect read_problem(text, 9).limits == [2, 7, 9]
+  expect read_problem(text, 1).limits == [1, 1, 1]
+  expect mistake_in("particle a limit 1")?.message
+    == "there's no limit: add a line such as `limit 10`"
+}
+
+test "a mistake in a particle's limit is reported where it is" {
+  keyword = each("particle", "scalar  ")
+  (rest, column, message) = each(
+    ("", 17, "expected a whole number"),
+    (" 0", 18, "expected 1 or more"),
+    (" -1", 18, "expected a whole number"),
+    (" 1.5", 18, "expected a whole number"),
+    (" copies 2", 18, "expected a whole number"),
+    (" 9223372036854775808", 18, "expected a number below 2^63"),
+    (" 2 limit 2", 20, "`limit` is given twice"),
+  )
+  expect mistake_in("limit 4\n{keyword} a limit{rest}")
+    == Mistake { place: scan.Position { line: 2, column }, message }
+}
+
 test "a mistake is reported where it is" {
   (line, column, message) = each(
     ("charge a", 1, "expected `limit`, `particle`, `scalar`, `sum`, `allow` or `forbid`"),
@@ -46,7 +81,7 @@ test "a mistake is reported where it is" {
     ("limit 9223372036854775808", 7, "expected a number below 2^63"),
     ("particle", 9, "expected a particle's name"),
     ("particle a", 10, "there's already a particle named a"),
-    ("particle b 3", 12, "expected `multiplicity` or `copies`"),
+    ("particle b 3", 12, "expected `multiplicity`, `copies` or `limit`"),
     ("particle b multiplicity 0", 25, "expected 1 or more"),
     ("particle b copies 2 copies 2", 21, "`copies` is given twice"),
     ("particle b multiplicity 2 multiplicity 3", 27, "`multiplicity` is given twice"),
@@ -79,7 +114,7 @@ test "a mistake with a scalar is reported where it is" {
     ("scalar S multiplicity 1", 10, "a scalar has no multiplicity"),
     ("scalar S copies 2 multiplicity 2", 19, "a scalar has no multiplicity"),
     ("scalar S copies 2 copies 2", 19, "`copies` is given twice"),
-    ("scalar S 3", 10, "expected `copies`"),
+    ("scalar S 3", 10, "expected `copies` or `limit`"),
     ("sum charges: a + H", 18, "H is a scalar, so it can't be in a sum"),
     ("sum cubes: 0 H", 14, "H is a scalar, so it can't be in a sum"),
   )
@@ -153,7 +188,8 @@ test "charges are refused at the first line that there's no room for" {
 }
 
 test "a damaged file is read or refused, and never panics" (position: u16, new_byte: u8?) {
-  additions = each("", "\nscalar H copies 2\nallow: Q + Q - 1/2 H\nforbid: e2")
+  additions =
+    each("", "\nscalar H copies 2\nallow: Q + Q - 1/2 H\nforbid: e2", "\nparticle f limit 3")
   var input = concat([every_feature, additions])
   index = Int(position) % input.size
   if new_byte is some(byte) { input[index] = byte } else { input.truncate(index) }
