@@ -186,6 +186,115 @@ test "only the linear sums rule out every size, whatever the couplings" with sce
   })
 }
 
+test "a particle's limit drops the assignments beyond it" with scenarios {
+  problem = """
+    limit 4
+    particle Q multiplicity 6
+    particle u multiplicity 3
+    particle d multiplicity 3
+    particle L multiplicity 2
+    particle e limit 3
+    particle N
+    sum charges: Q + u + d
+    sum charges: Q + L
+    sum charges: 1/36 Q + 4/9 u + 1/9 d + 1/4 L + e
+    sum charges
+    sum squares: 1/6 Q - 2/3 u + 1/3 d - 1/2 L + e
+    sum cubes
+    """
+  catalog = """
+    3 assignments with charges from -4 to 4 (e from -3 to 3):
+    size   Q   u   d   L   e   N
+       1   0   1  -1   0  -1   1
+       3   1  -1  -1  -3   3   3
+       4   1   0  -2  -3   2   4
+    """
+  with_tool(() => { expect run_command("-", input: problem) == printed(catalog) })
+}
+
+test "--limit replaces only the problem's limit, and only lower ones are named" with scenarios {
+  problem = """
+    limit 10
+    particle f limit 1 multiplicity 3
+    particle N copies 3 limit 12
+    scalar S limit 8
+    sum charges
+    sum cubes
+    allow: N + N + S
+    forbid: N + f
+    """
+  rows = """
+    size   f  N.1  N.2  N.3   S
+       5   1    5   -4   -4  -1
+       8   1    5   -4   -4   8
+    """
+  with_tool(() => {
+    expect run_command("-", input: problem) == printed(
+      "2 assignments with charges from -10 to 10 (f from -1 to 1, S from -8 to 8):\n{rows}"
+    )
+    reordered = problem.replace("limit 1 multiplicity 3", "multiplicity 3 limit 1")
+    expect run_command("- --limit 8", input: reordered)
+      == printed("2 assignments with charges from -8 to 8 (f from -1 to 1):\n{rows}")
+  })
+}
+
+test "an empty search names a particle's limit, unless every size is ruled out" with scenarios {
+  with_tool(() => {
+    expect run_command(
+      "-",
+      input: "limit 20\nparticle x copies 5 limit 8\nsum charges\nsum cubes\nforbid: x + x\n",
+    )
+      == printed(
+        "No assignments with charges from -20 to 20 (x from -8 to 8). Larger charges weren't searched."
+      )
+    expect run_command(
+      "-",
+      input: "limit 5\nparticle a limit 1\nparticle b multiplicity 2\nsum charges: a + b\nsum charges: a - b\n",
+    ) == printed("No assignments of any size: the linear sums force every charge to be zero.")
+  })
+}
+
+test "neutrinos may range widely while three families stay small" with scenarios {
+  problem = """
+    limit 100
+    particle Q multiplicity 6 copies 3 limit 1
+    particle u multiplicity 3 copies 3 limit 1
+    particle d multiplicity 3 copies 3 limit 1
+    particle L multiplicity 2 copies 3 limit 1
+    particle e copies 3 limit 1
+    particle N copies 3
+    sum charges: Q + u + d
+    sum charges: Q + L
+    sum charges: 1/36 Q + 4/9 u + 1/9 d + 1/4 L + e
+    sum charges
+    sum squares: 1/6 Q - 2/3 u + 1/3 d - 1/2 L + e
+    sum cubes
+    forbid: N + N
+    """
+  catalog = """
+    8 assignments with charges from -100 to 100 (Q from -1 to 1, u from -1 to 1, d from -1 to 1, L from -1 to 1, e from -1 to 1):
+    size  Q.1  Q.2  Q.3  u.1  u.2  u.3  d.1  d.2  d.3  L.1  L.2  L.3  e.1  e.2  e.3  N.1  N.2  N.3
+       1    0    0    0    1    1    1   -1   -1   -1    0    0    0   -1   -1   -1    1    1    1
+       1    1    0    0    0    0   -1    0    0   -1   -1   -1   -1    1    1    1    1    1    1
+       1    1    0   -1    1    1    1   -1   -1   -1    1    0   -1   -1   -1   -1    1    1    1
+       1    1    1   -1    1   -1   -1    1   -1   -1   -1   -1   -1    1    1    1    1    1    1
+       5    0    0    0    1    1    1   -1   -1   -1    0    0    0   -1   -1   -1    4    4   -5
+       5    1    0    0    0    0   -1    0    0   -1   -1   -1   -1    1    1    1    4    4   -5
+       5    1    0   -1    1    1    1   -1   -1   -1    1    0   -1   -1   -1   -1    4    4   -5
+       5    1    1   -1    1   -1   -1    1   -1   -1   -1   -1   -1    1    1    1    4    4   -5
+    """
+  with_tool(() => { expect run_command("-", input: problem) == printed(catalog) })
+}
+
+test "a particle's limit has to be 1 or more, and given once" with scenarios {
+  with_tool(() => {
+    expect run_command("-", input: "limit 4\nparticle a limit 0\n")
+      == refused(1, "line 2, column 18: expected 1 or more")
+    expect run_command("-", input: "limit 4\nparticle a\nscalar H limit 2 copies 2 limit 3\n")
+      == refused(1, "line 3, column 27: `limit` is given twice")
+  })
+}
+
 test "each kind of failure has its message and its exit code" with scenarios {
   with_tool(() => {
     write_file("binary", [u8(0xff)])

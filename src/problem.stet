@@ -29,6 +29,7 @@ pub data Group { start: Size, end: Size }
 // is there three times. No sum or coupling tells a group's positions apart, but their limits may
 // differ.
 pub data Problem {
+  particles: List<Particle>,
   particle_at: List<Int>,
   names: List<Text>,
   limits: List<Positive>,
@@ -172,7 +173,7 @@ pub fn Problem.new(
   })
 
   limits: List<Positive> = particle_at.map(i => min(particles[i].limit else limit, limit))
-  Problem { particle_at, names, limits, groups, sums: expanded, couplings, limit }
+  Problem { particles, particle_at, names, limits, groups, sums: expanded, couplings, limit }
 }
 
 // Adds a position for each copy of each member.

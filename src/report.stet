@@ -6,7 +6,7 @@ import ./solve { Outcome }
 
 // Passes the report to `print` a line at a time, since a catalog can have millions.
 pub fn write(problem: Problem, outcome: Outcome, print: fn(Str)) {
-  within = "with charges from -{problem.limit} to {problem.limit}"
+  within = "with charges {range(problem.limit)}{tighter_ranges(problem)}"
   match outcome {
     :ruled_out =>
       print("No assignments of any size: the linear sums force every charge to be zero.")
@@ -16,6 +16,18 @@ pub fn write(problem: Problem, outcome: Outcome, print: fn(Str)) {
       write_table(problem.names, entries, print)
     }
   }
+}
+
+fn range(limit: Int) -> Text { "from -{limit} to {limit}" }
+
+// Names the particles whose limits are below the problem's, if there are any.
+fn tighter_ranges(problem: Problem) -> Text {
+  ranges = problem.particles.filter_map(particle => {
+    own = try particle.limit
+    if own < problem.limit { "{particle.name} {range(own)}" } else { none }
+  })
+
+  if ranges.is_empty() { "" } else { " ({ranges.join(", ")})" }
 }
 
 fn write_table(names: [Text], entries: [Entry], print: fn(Str)) {

@@ -21,6 +21,16 @@ test "a column is as wide as its name is on the screen" {
   expect printed(problem, [[1, -1]])[1..] == ["size  电子  ννν", "   1     1   -1"]
 }
 
+test "the heading names tighter limits in the file's order, and not the columns'" {
+  text = "particle a limit 4\nscalar S copies 2 limit 2\nparticle b limit 3\nparticle c limit 5"
+  expect printed(parse.read_problem(text, 5), [[1, 0, 0, 0, 0]])[..2] == [
+    "1 assignment with charges from -5 to 5 (a from -4 to 4, S from -2 to 2, b from -3 to 3):",
+    "size   a   b   c  S.1  S.2",
+  ]
+  expect printed(parse.read_problem(text, 2), [])
+    == ["No assignments with charges from -2 to 2. Larger charges weren't searched."]
+}
+
 fn printed(problem: Problem, found: [List<Int>]) -> List<Text> {
   var lines = List<Text>()
   write(problem, :searched(catalog.compile(problem, found)), line => lines.push(line))
