@@ -5,7 +5,7 @@ import ./parse
 import ./report
 import ./solve
 
-type Species { multiplicity: Int = 1, copies: Int = 1, is_scalar: Bool = false }
+type Species { multiplicity: Int = 1, copies: Int = 1, is_scalar: Bool = false, limit: Int? = none }
 type Fraction { top: Int, bottom: Int = 1 }
 type Term { species: Int, weight: Fraction }
 
@@ -103,6 +103,13 @@ fn Question.add_interaction(edit self, edit rng: Rng) {
   @interactions.push(Interaction { is_allowed: rng.below(2) == 0, terms })
 }
 
+// Gives most species a limit of their own, which may be at or above the question's.
+fn Question.add_limits(edit self, edit rng: Rng) {
+  for edit species in @species {
+    if rng.below(4) > 0 { species.limit = 1 + rng.below(@limit + 1) }
+  }
+}
+
 // Scaling the multiplicities and the weights changes no answer, but a large scale makes the solver
 // use wider integers.
 fn Question.scaled(self, scale: Int) -> Question {
@@ -131,6 +138,7 @@ fn Question.written(self, edit rng: Rng) -> Text {
       if count > 1 or rng.below(2) == 0 { options.push(" {word} {count}") }
     }
 
+    if species.limit is some(limit) { options.push(" limit {limit}") }
     rng.shuffle(edit options)
     keyword = if species.is_scalar { "scalar" } else { "particle" }
     lines.push("{keyword} p{i}" + options.join(""))
@@ -227,12 +235,19 @@ fn Question.meets_interactions(self, charges: [Int]) -> Bool {
   )
 }
 
-// Counts through all the assignments within the limit, in dictionary order.
+fn Question.is_within_own_limits(self, charges: [Int]) -> Bool {
+  every i, owner in @owners() {
+    not (@species[owner].limit is some(limit) and charges[i].abs() > limit)
+  }
+}
+
+// Counts through all the assignments within the limits, in dictionary order.
 fn Question.every_solution(self) -> List<List<Int>> {
   sums = @conditions.map(condition => (@factors(condition), condition.exponent))
   var charges = List.filled(@owners().size, -@limit), solutions = List<List<Int>>()
   loop {
     is_met = sums.all(((factors, exponent)) => adds_to_zero(factors, exponent, charges))
+      and @is_within_own_limits(charges)
       and @meets_interactions(charges)
     if is_met and charges.any(charge => charge != 0) { solutions.push(charges) }
 
@@ -326,14 +341,26 @@ fn Question.catalog(self, edit rng: Rng, scale: Int = 1) -> List<List<Int>> {
 
   columns = @names().map(name => headings.find(name) else panic("each charge has a column"))
   expect headings.size == columns.size + 1
-  rows.map(row => columns.map(column => row[column]))
+  listed = rows.map(row => columns.map(column => row[column]))
+
+  // No other form of a row that has its size and is within the limits is later in dictionary order.
+  (swaps, in_column_order) = (@swaps(), headings[1..].filter_map(name => @names().find(name)))
+  for i, charges in listed {
+    forms = relatives(charges, swaps, largest(charges)).filter(form => @is_within_own_limits(form))
+    expect forms.map(form => in_column_order.map(at => form[at])).max() == rows[i][1..]
+  }
+
+  listed
 }
 
 // Each solution has to be a relative of exactly one listed assignment.
 fn Question.expect_matches(self, listed: [List<Int>]) {
   expect listed.all(charges => 1 <= largest(charges) <= @limit)
+  expect listed.all(charges => @is_within_own_limits(charges))
   swaps = @swaps()
-  expect listed.flat_map(charges => relatives(charges, swaps, @limit)).sorted() == @every_solution()
+  all_relatives = listed.flat_map(charges => relatives(charges, swaps, @limit))
+  expect all_relatives.filter(charges => @is_within_own_limits(charges)).sorted()
+    == @every_solution()
 }
 
 test "small problems match the model, in integers of every width" (seed: u32) {
@@ -388,6 +415,37 @@ test "problems with couplings match the model, in integers of every width" (seed
   listed = question.catalog(edit rng)
   question.expect_matches(listed)
   expect question.catalog(edit rng, Int.max_value() / 6) == listed
+}
+
+test "problems with particles' own limits match the model" (seed: u32) {
+  set_time_limit(120s)
+  var rng = random.new(seed)
+  var question = drawn_with_scalars(edit rng)
+  for _ in 0..rng.below(2) { question.add_interaction(edit rng) }
+  question.add_limits(edit rng)
+  listed = question.catalog(edit rng)
+  question.expect_matches(listed)
+  expect question.catalog(edit rng, Int.max_value() / 6) == listed
+}
+
+test "interchangeable particles with different limits match the model" (seed: u32) {
+  set_time_limit(120s)
+  var rng = random.new(seed)
+  (width, limit) = [(2, 20), (3, 8), (4, 4), (5, 3)][rng.below(4)]
+  var question = Question { species: [], limit }
+  while question.owners().size < width {
+    copies = 1 + rng.below(min(width - question.owners().size, 2))
+    question.species.push(Species { multiplicity: if rng.below(5) == 0 { 2 } else { 1 }, copies })
+  }
+
+  for exponent in [1, 3] {
+    if rng.below(2) == 0 {
+      question.conditions.push(Condition { exponent, weights: none })
+    }
+  }
+
+  question.add_limits(edit rng)
+  question.expect_matches(question.catalog(edit rng))
 }
 
 // From a limit of 16 roots are found by bisection, and from 256 a core's piece has several values.
