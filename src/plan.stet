@@ -15,6 +15,7 @@ pub data Stage<N: Whole> {
   moves: List<Move<N>>,
   bounds: List<Bound<N>>,
   equations: List<Equation<N>>,
+  pairs: List<Pair<N>>,
 }
 
 // A nonzero entry of the stage's basis vector.
@@ -27,6 +28,21 @@ pub data Bound<N: Whole> { inequality: Inequality, limit: N, slope: N }
 pub data Equation<N: Whole> { power: Power, terms: List<Term<N>> } where power != :charges
 
 pub data Term<N: Whole> { position: Size, coefficient: N, step: N }
+
+// Two interchangeable positions that no bound keeps in order, since a limit between them changes.
+pub data Pair<N: Whole> { first: Size, first_limit: N, second: Size, second_limit: N }
+
+// Swapping the two would keep them within their limits, and put the greater first.
+pub spec fn Pair.is_reversed(self, charges: [Int]) -> Bool {
+  -@second_limit.worth()
+    <= charge_at(charges, @first)
+    < charge_at(charges, @second)
+    <= @first_limit.worth()
+}
+
+pub spec fn Stage.is_in_order(self, charges: [Int]) -> Bool {
+  every pair in @pairs { not pair.is_reversed(charges) }
+}
 
 // The exact total of coefficient * (charge + step * multiple)^power.
 pub spec fn total_after<N: Whole>(
@@ -120,7 +136,7 @@ pub spec fn Route.rest(self) -> Route {
   Route { multiples: @multiples[1..], end: @end }
 }
 
-// Starting from these charges, the route gets past every stage's bounds and equations to its end.
+// Starting from these charges, the route gets past every stage's conditions to its end.
 pub spec fn Route.is_open<N: Whole>(self, stages: [Stage<N>], charges: [Int]) -> Bool {
   opaque
 
@@ -133,6 +149,7 @@ pub spec fn Route.is_open<N: Whole>(self, stages: [Stage<N>], charges: [Int]) ->
   stage.is_in_bounds(charges, multiple)
     and stage.is_solved(charges, multiple)
     and stage.is_solved(next, 0)
+    and stage.is_in_order(next)
     and @rest().is_open(stages[1..], next)
 }
 
@@ -173,7 +190,8 @@ pub fn stages<N: Whole>(problem: Problem, basis: [Vector]) -> List<Stage<N>> {
     }
   }
 
-  var planned = basis.map(vector => Stage<N> { moves: moves<N>(vector), bounds: [], equations: [] })
+  var planned =
+    basis.map(vector => Stage<N> { moves: moves<N>(vector), bounds: [], equations: [], pairs: [] })
   for inequality in inequalities(problem) {
     invariant all_fit(planned, problem, basis)
 
@@ -195,6 +213,21 @@ pub fn stages<N: Whole>(problem: Problem, basis: [Vector]) -> List<Stage<N>> {
     if sum.power == :charges { continue }
     last = basis.find_last_where(vector => affects(vector, sum)) else continue
     planned[last].equations.push(equation<N>(sum, basis[last]))
+  }
+
+  // Without these, particles with nearly the same limit would be tried in every order.
+  for first, group in problem.groups {
+    for second in end_of_run(problem, first)..group.end {
+      last = basis.find_last_where(
+        vector => not (vector[first].is_zero() and vector[second].is_zero())
+      ) else continue
+      planned[last].pairs.push(Pair {
+        first,
+        first_limit: N.exactly(problem.limits[first]),
+        second,
+        second_limit: N.exactly(problem.limits[second]),
+      })
+    }
   }
 
   proof routes_from_origin(planned, problem, basis)

@@ -25,3 +25,10 @@ test "each charge is bounded by its own limit" {
   expect first.bounds.has(Bound { inequality: :not_below_limit(0, 1), limit: 2, slope: 1 })
   expect second.bounds.has(Bound { inequality: :not_above_limit(1), limit: 5, slope: -1 })
 }
+
+test "charges with different limits are compared as soon as both are settled" {
+  text = "particle a limit 4\nparticle b copies 2\nparticle c multiplicity 2 limit 1"
+  planned = stages<Int>(parse.read_problem(text, 5), lattice.kernel([], 4))
+  pair = Pair { first: 0, first_limit: 4, second: 1, second_limit: 5 }
+  expect planned.map(stage => stage.pairs) == [[], [pair], [Pair { ..pair, second: 2 }], []]
+}

@@ -180,7 +180,7 @@ fn Walk.descend(edit self, problem: Problem, stages: [Stage<N>]) {
   if not high.is_below(low) { @try_multiples(problem, stages, low, high) }
 }
 
-// Descends from each of the next stage's multiples from `low` to `high` that meets its equations.
+// Descends from each of the next stage's multiples from `low` to `high` that meets its conditions.
 fn Walk.try_multiples(edit self, problem: Problem, stages: [Stage<N>], low: N, high: N) {
   spec start = worths(old @charges)
   claim if succeeds { @has_returned(old self) }
@@ -198,7 +198,10 @@ fn Walk.try_multiples(edit self, problem: Problem, stages: [Stage<N>], low: N, h
 
     @shift(stage, multiple.minus(applied))
     prove worths(@charges) == shifted(start, multiple.worth(), stage.moves)
-    if stage.equations.size <= 1 or @meets_equations(stage) { @descend(problem, stages[1..]) }
+    if @is_in_order(stage) and (stage.equations.size <= 1 or @meets_equations(stage)) {
+      @descend(problem, stages[1..])
+    }
+
     next = multiple.plus(N.exactly(1))
     applied = multiple
   }
@@ -272,6 +275,18 @@ fn Walk.polynomial_to_solve(self, stage: Stage<N>) -> Cubic<N> {
   }
 
   cubic.zero<N>()
+}
+
+fn Walk.is_in_order(self, stage: Stage<N>) -> Bool {
+  claim if succeeds { result == stage.is_in_order(worths(@charges)) }
+
+  for pair in stage.pairs {
+    (first, second) = (@charges[pair.first], @charges[pair.second])
+    can_swap = first.plus(pair.second_limit).signum() >= 0 and not pair.first_limit.is_below(second)
+    if can_swap and first.is_below(second) { return false }
+  }
+
+  true
 }
 
 fn Walk.meets_equations(self, stage: Stage<N>) -> Bool {
