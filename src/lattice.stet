@@ -63,6 +63,20 @@ pub fn kernel(rows: [Vector], width: Size) -> List<Vector> {
   basis
 }
 
+// Returns a basis like `kernel`'s, whose multiples settle the entries in the given order.
+pub fn kernel_in_order(rows: [Vector], order: [Int]) -> List<Vector> {
+  require every row in rows { row.size == order.size }
+  proved require is_permutation(order, range_list(0, order.size))
+  claim generates(result, rows, order.size)
+  claim every vector in result { not span.is_origin(values(vector)) }
+
+  if order.is_sorted() { return kernel(rows, order.size) }
+  places = List.filled_by(order.size, i => order.find(i) else panic("each entry has a place"))
+  kernel(rows.map(row => picked(row, order)), order.size).map(vector => picked(vector, places))
+}
+
+fn picked(vector: Vector, indexes: [Int]) -> Vector { indexes.map(i => vector[i]) }
+
 // The least memory that an Integer takes in a list, as measured.
 const entry_bytes = 32
 

@@ -43,3 +43,8 @@ test "the basis spans the integer solutions and nothing else" (drawn: [[Weight; 
     expect is_spanned(basis, point) == solves
   }
 }
+
+test "a basis may settle the entries in another order" {
+  basis = kernel_in_order([[1, 2, 3].map(entry => Integer.from_int(entry))], [1, 2, 0])
+  expect basis.map(vector => vector.filter_map(entry => entry.to_int())) == [[-2, 1, 0], [-3, 0, 1]]
+}

@@ -176,8 +176,33 @@ pub spec fn has_route<N: Whole>(stages: [Stage<N>], start: [Int], end: [Int]) ->
   any route: Route { route.end == end and route.is_open(stages, start) }
 }
 
-// If the basis is in echelon form, each stage is the last to move some charge, and so has a bound
-// on either side.
+// Returns the order in which to settle the positions. It's their own, except that of those in the
+// same sums of squares and cubes, the ones with lower limits go first. So the narrow ranges are
+// guessed and the wide ones are solved for, and each of those sums is solved as early as before.
+pub fn search_order(problem: Problem) -> List<Int> {
+  claim is_permutation(result, range_list(0, problem.width()))
+
+  var order = List.filled_by(problem.width(), i => i)
+  for i in 0..order.size {
+    for j in i + 1..order.size {
+      (a, b) = (order[i], order[j])
+      if (problem.limits[b], b) < (problem.limits[a], a) and share_equations(problem, a, b) {
+        order.swap(i, j)
+      }
+    }
+  }
+
+  order
+}
+
+fn share_equations(problem: Problem, a: Int, b: Int) -> Bool {
+  problem.sums.all(
+    sum => sum.power == :charges or sum.coefficients[a].is_zero() == sum.coefficients[b].is_zero()
+  )
+}
+
+// If the basis is in echelon form in the search's order, each stage is the last to move some
+// charge, and so has a bound on either side.
 pub fn stages<N: Whole>(problem: Problem, basis: [Vector]) -> List<Stage<N>> {
   proved require have_width(basis, problem.width())
 

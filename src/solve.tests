@@ -63,3 +63,11 @@ test "interchangeable particles with different limits give each assignment once"
   expect listed(Problem([tight, wide], sums, 3)) == [[1, 0, -1], [1, 1, -2], [1, 2, -3]]
   expect listed(Problem([wide, tight], sums, 3)) == [[1, 0, -1], [2, -1, -1], [3, -2, -1]]
 }
+
+test "tight limits shorten the search even if they're listed last" {
+  text = "particle a\nparticle b limit 1\nparticle c multiplicity 8 limit 1\nsum "
+  huge = each(10.pow(15), Int.max_value())
+  expect listed(parse.read_problem(text + "cubes", huge)) == [[1, -1, 0], [2, 0, -1]]
+  expect listed(parse.read_problem(text + "charges", huge))
+    == [[1, -1, 0], [7, 1, -1], [8, 0, -1], [9, -1, -1]]
+}
