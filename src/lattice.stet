@@ -2,7 +2,7 @@
 import big { Integer }
 import ./span { Point, covers, have_width, moved, product, spans, values }
 
-part proofs/lattice
+part proofs/lattice, proofs/reordering
 
 pub type Vector = List<Integer>
 
@@ -72,10 +72,19 @@ pub fn kernel_in_order(rows: [Vector], order: [Int]) -> List<Vector> {
 
   if order.is_sorted() { return kernel(rows, order.size) }
   places = List.filled_by(order.size, i => order.find(i) else panic("each entry has a place"))
-  kernel(rows.map(row => picked(row, order)), order.size).map(vector => picked(vector, places))
+  moved_rows = rows.map(row => picked(row, order))
+  moved_basis = kernel(moved_rows, order.size)
+  basis = moved_basis.map(vector => picked(vector, places))
+  proof moving_back_generates(basis, rows, moved_basis, moved_rows, order, places)
+  basis
 }
 
-fn picked(vector: Vector, indexes: [Int]) -> Vector { indexes.map(i => vector[i]) }
+fn picked(vector: Vector, indexes: [Int]) -> Vector {
+  proved require are_below(indexes, vector.size)
+  claim values(result) == entries_at(values(vector), indexes)
+
+  indexes.map(i => vector[i])
+}
 
 // The least memory that an Integer takes in a list, as measured.
 const entry_bytes = 32

@@ -7,6 +7,7 @@ import ./catalog { is_answer }
 import ./lattice { Vector }
 import ./problem { Power, Problem, Sum }
 import ./span { Multiple, Point, have_width, moved, spans, values }
+import ./standard
 import ./whole { Overflow, Whole, worths }
 
 part proofs/plan
@@ -242,16 +243,23 @@ pub fn stages<N: Whole>(problem: Problem, basis: [Vector]) -> List<Stage<N>> {
 
   // Without these, particles with nearly the same limit would be tried in every order.
   for first, group in problem.groups {
+    invariant all_fit(planned, problem, basis)
+
     for second in end_of_run(problem, first)..group.end {
+      invariant all_fit(planned, problem, basis)
+
       last = basis.find_last_where(
         vector => not (vector[first].is_zero() and vector[second].is_zero())
       ) else continue
-      planned[last].pairs.push(Pair {
+      pair = Pair {
         first,
         first_limit: N.exactly(problem.limits[first]),
         second,
         second_limit: N.exactly(problem.limits[second]),
-      })
+      }
+
+      prove pair.fits(problem, basis, last)
+      planned[last].pairs.push(pair)
     }
   }
 
@@ -264,7 +272,7 @@ pub fn stages<N: Whole>(problem: Problem, basis: [Vector]) -> List<Stage<N>> {
 // dropped.
 fn inequalities(problem: Problem) -> List<Inequality> {
   claim every inequality in result {
-    inequality.is_necessary(problem, inequality.limit_in(problem))
+    inequality.suits(problem) and inequality.is_necessary(problem, inequality.limit_in(problem))
   }
 
   var all = List<Inequality>()
@@ -298,6 +306,9 @@ fn inequalities(problem: Problem) -> List<Inequality> {
 
 // Returns the first position from `start` on that has another group or another limit.
 fn end_of_run(problem: Problem, start: Size) -> Size {
+  proved require start < problem.width()
+  claim is_run(problem, start, result)
+
   var end = start + 1
   while end < problem.groups[start].end and problem.limits[end] == problem.limits[start] {
     end += 1

@@ -5,7 +5,7 @@ import ./coupling
 import ./problem { Group, Problem, Sum, is_coupled }
 import ./span { Point }
 
-part proofs/standard, proofs/standardizing
+part proofs/arranging, proofs/standard, proofs/standardizing
 
 // Two assignments are equivalent if a common factor, which may be negative or a fraction, and swaps
 // within groups turn one into the other.
@@ -62,9 +62,7 @@ pub proof fn exists(problem: Problem, charges: [Int]) {
   require is_solution(problem, charges)
   claim has_standard_equivalent(problem, charges)
 
-  sorting_rearranges(problem, charges)
-  rearranged_solves(problem, charges, sorted_in_groups(problem, charges))
-  divide_out(problem, charges, sorted_in_groups(problem, charges), 1)
+  divide_out(problem, charges, charges, 1)
 }
 
 pub spec fn has_standard_equivalent(problem: Problem, charges: [Int]) -> Bool {
@@ -133,10 +131,13 @@ pub fn is_standard(problem: Problem, charges: [Int]) -> Bool {
 
   // If no swap can break a limit, the last arrangement is known without looking for it.
   is_last = if has_even_limits(problem) {
+    proof last_if_even(problem, charges)
     is_descending(problem, charges) and beats_negative(problem, charges)
   } else {
-    charges == last_arrangement(problem, charges)
-      and charges >= last_arrangement(problem, charges.map(charge => -charge))
+    own = last_arrangement(problem, charges)
+    rival = last_arrangement(problem, charges.map(charge => -charge))
+    proof last_if_unbeaten(problem, charges, own, rival)
+    charges == own and charges >= rival
   }
 
   is_last and common_factor(charges) == 1
@@ -149,12 +150,30 @@ fn has_even_limits(problem: Problem) -> Bool {
 // Of all that swaps can make of the charges within the limits, returns the last in dictionary
 // order.
 fn last_arrangement(problem: Problem, charges: [Int]) -> List<Int> {
+  proved require problem.is_within_limits(charges)
+  claim is_arrangement(problem, charges, result), is_in_order(problem, result)
+
   var arranged = copy charges
   loop {
+    invariant is_arrangement(problem, charges, arranged)
+
     var has_swapped = false
     for i, group in problem.groups {
+      invariant is_arrangement(problem, charges, arranged)
+      invariant has_swapped or every k in 0..i {
+        every j in k + 1..problem.groups[k].end { not is_reversed(problem, arranged, k, j) }
+      }
+
       for j in i + 1..group.end {
+        invariant is_arrangement(problem, charges, arranged)
+        invariant has_swapped or every k in 0..i {
+          every m in k + 1..problem.groups[k].end { not is_reversed(problem, arranged, k, m) }
+        }
+
+        invariant has_swapped or every m in i + 1..j { not is_reversed(problem, arranged, i, m) }
+
         if is_out_of_order(arranged[i], problem.limits[i], arranged[j], problem.limits[j]) {
+          proof swap_arranges(problem, charges, arranged, i, j)
           arranged.swap(i, j)
           has_swapped = true
         }

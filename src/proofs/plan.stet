@@ -4,12 +4,18 @@ part of plan
 // The inequality is about positions where the limit or the standard form implies it.
 spec fn Inequality.suits(self, problem: Problem) -> Bool {
   match self {
-    :not_above_limit(_) | :not_below_limit(_, _) => true
-    :not_above_previous(start, end) =>
-      problem.groups.get(start) is some(group) and group.start < start and end <= group.end
-    :total_not_negative(first, second) =>
-      problem.groups.first() is some(group) and first == 0 and second == group.end - 1
+    :not_above_limit(position) => position < problem.width()
+    :not_below_limit(start, end) => is_run(problem, start, end)
+    :not_above_previous(start, end) => start < end and is_run(problem, start - 1, end)
+    :total_not_negative(first, second) => first == 0 and is_run(problem, 0, second + 1)
   }
+}
+
+// The positions from `start` up to `end` have one group and one limit.
+spec fn is_run(problem: Problem, start: Int, end: Int) -> Bool {
+  0 <= start < end <= problem.width()
+    and end <= problem.groups[start].end
+    and every i in start..end { problem.limits[i] == problem.limits[start] }
 }
 
 proof fn necessary_if_suited(problem: Problem, inequality: Inequality) {
@@ -21,10 +27,32 @@ proof fn necessary_if_suited(problem: Problem, inequality: Inequality) {
       inequality.exact_slack(answer.entries, inequality.limit_in(problem)) >= 0
     }
   } by {
+    charges = answer.entries
+    if inequality is :not_below_limit(start, end) {
+      all_above(charges, start, end, -problem.limits[start])
+    }
+
     if inequality is :not_above_previous(start, end) {
-      all_below_previous(answer.entries, start, end)
+      standard.standard_is_in_order(problem, charges)
+      prove every i in start..end { charges[i - 1] >= charges[i] } by {
+        prove not standard.is_reversed(problem, charges, i - 1, i)
+      }
+
+      all_below_previous(charges, start, end)
+    }
+
+    if inequality is :total_not_negative(_, second) {
+      standard.first_outweighs(problem, charges, second)
     }
   }
+}
+
+proof fn all_above(charges: [Int], start: Int, end: Int, level: Int) {
+  require start >= 0, end <= charges.size, every i in start..end { charges[i] >= level }
+  decreases end - start
+  claim total_above(charges, start, end, level) >= 0
+
+  if start < end { all_above(charges, start, end - 1, level) }
 }
 
 proof fn all_below_previous(charges: [Int], start: Int, end: Int) {
@@ -41,6 +69,7 @@ spec fn all_fit<N: Whole>(planned: [Stage<N>], problem: Problem, basis: [Vector]
     are_steps_of(stage.moves, basis[k])
       and every bound in stage.bounds { bound.fits(problem, basis, k) }
       and every each in stage.equations { each.fits(problem, basis, k) }
+      and every pair in stage.pairs { pair.fits(problem, basis, k) }
   }
 }
 
@@ -70,6 +99,21 @@ spec fn Equation.fits(self, problem: Problem, basis: [Vector], k: Int) -> Bool {
       and expands(@terms, sum, basis[k], basis[k].size)
       and every later in k + 1..basis.size { leaves_alone(values(basis[later]), sum) }
   }
+}
+
+// The pair is from one group, it has their limits, and no vector after k moves it.
+spec fn Pair.fits(self, problem: Problem, basis: [Vector], k: Int) -> Bool {
+  opaque
+
+  require 0 <= k < basis.size
+
+  @first < @second < problem.width()
+    and @second < problem.groups[@first].end
+    and @first_limit.worth() == problem.limits[@first]
+    and @second_limit.worth() == problem.limits[@second]
+    and every vector in basis[k + 1..] {
+      charge_at(values(vector), @first) == 0 and charge_at(values(vector), @second) == 0
+    }
 }
 
 spec fn leaves_alone(direction: [Int], sum: Sum) -> Bool {
@@ -133,6 +177,7 @@ proof fn route_from<N: Whole>(
       prove next == shifted(start, x.value, planned[k].moves)
       route_from(planned, problem, basis, k + 1, next, answer)
       passes_stage(planned, problem, basis, k, start, x, answer)
+      pairs_are_settled(planned, problem, basis, k, next, answer)
       one_stage_longer(planned[k..], start, x.value, answer.entries)
     }
   }
@@ -142,6 +187,7 @@ proof fn one_stage_longer<N: Whole>(planned: [Stage<N>], start: [Int], multiple:
   require planned.size > 0
   require planned[0].is_in_bounds(start, multiple), planned[0].is_solved(start, multiple)
   require planned[0].is_solved(shifted(start, multiple, planned[0].moves), 0)
+  require planned[0].is_in_order(shifted(start, multiple, planned[0].moves))
   require has_route(planned[1..], shifted(start, multiple, planned[0].moves), end)
   claim has_route(planned, start, end)
 
@@ -193,6 +239,28 @@ proof fn passes_stage<N: Whole>(
     }
   } by {
     already_zero(sum, basis[k + 1..], next, answer.entries)
+  }
+}
+
+proof fn pairs_are_settled<N: Whole>(
+  planned: [Stage<N>],
+  problem: Problem,
+  basis: [Vector],
+  k: Int,
+  next: [Int],
+  answer: Point,
+) {
+  require all_fit(planned, problem, basis), have_width(basis, problem.width()), 0 <= k < basis.size
+  require is_answer(problem, answer.entries), next.size == problem.width()
+  require spans(basis[k + 1..], moved(answer.entries, -1, next))
+  claim planned[k].is_in_order(next)
+
+  standard.standard_is_in_order(problem, answer.entries)
+  prove every pair in planned[k].pairs { not pair.is_reversed(next) } by {
+    prove pair.fits(problem, basis, k)
+    span.entry_of_spanned(basis[k + 1..], moved(answer.entries, -1, next), pair.first)
+    span.entry_of_spanned(basis[k + 1..], moved(answer.entries, -1, next), pair.second)
+    prove not standard.is_reversed(problem, answer.entries, pair.first, pair.second)
   }
 }
 

@@ -25,7 +25,8 @@ proof fn rows_mean_the_sums(problem: Problem, rows: [Vector], charges: [Int]) {
 
 proof fn empty_if_forced(problem: Problem, rows: [Vector], basis: [Vector]) {
   require are_linear_rows(problem, rows)
-  require lattice.generates(basis, rows, problem.width()), lattice.is_echelon(basis)
+  require lattice.generates(basis, rows, problem.width())
+  require every vector in basis { not span.is_origin(span.values(vector)) }
   claim (basis.size == 0) == linear_sums_force_zero(problem)
 
   if basis.size == 0 {

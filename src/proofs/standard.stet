@@ -1,6 +1,6 @@
-// Why the standard form is unique. Sorted lists that are permutations of each other are equal, so
-// two equivalent forms are proportional, position by position or mirrored. Neither has a common
-// factor, so the ratio is 1 or -1. If it's -1, neither is before the other, so they're equal.
+// Why the standard form is unique. Neither of two equivalent forms has a common factor, so their
+// ratio is 1 or -1. Each is then a variant of the other, so neither is before the other, and
+// they're equal.
 part of standard
 
 proof fn equal_if_matched(problem: Problem, a: [Int], p: Int, b: [Int], q: Int) {
@@ -11,100 +11,53 @@ proof fn equal_if_matched(problem: Problem, a: [Int], p: Int, b: [Int], q: Int) 
     match_when_scaled(problem, a, p, b, q)
   claim a == b
 
-  if q > 0 {
-    prove every i in 0..a.size { p * a[i] == q * b[i] } by {
-      proportional_at(problem, a, p, b, q, i)
-    }
+  same_values(problem, a, p, b, q)
+  same_values(problem, b, q, a, p)
+  numerator_divides(a, p, b, max(q, -q))
+  numerator_divides(b, max(q, -q), a, p)
+  prove p == q or p == -q
+  variant_if_matched(problem, a, p, b, q)
+  variant_if_matched(problem, b, q, a, p)
+  (first, second) = (Point { entries: a }, Point { entries: b })
+  prove is_variant(problem, a, second.entries), is_variant(problem, b, first.entries)
+  equal_if_neither_is_before(a, b, a.size)
+}
 
-    equal_if_proportional(a, p, b, q)
-  } else {
-    c = negative(problem, b)
-    prove every i in 0..a.size { p * a[i] == -q * c[i] } by {
-      proportional_at(problem, a, p, b, q, i)
-    }
-
-    negative_is_coprime(problem, b)
-    equal_if_proportional(a, p, c, -q)
-    equal_if_opposite(problem, a, b, a.size)
+proof fn same_values(problem: Problem, a: [Int], p: Int, b: [Int], q: Int) {
+  require match_when_scaled(problem, a, p, b, q)
+  claim every y in b {
+    any x in a { p * x == q * y }
   }
-}
 
-spec fn negative(problem: Problem, charges: [Int]) -> [Int] {
-  require charges.size == problem.width()
-  claim result.size == charges.size
-  claim every i in 0..charges.size { result[i] == -charges[mirror(problem, i)] }
-
-  range_list(0, charges.size).map(i => -charges[mirror(problem, i)])
-}
-
-proof fn mirror_twice(problem: Problem, i: Int) {
-  require 0 <= i < problem.width()
-  claim 0 <= mirror(problem, i) < problem.width() and mirror(problem, mirror(problem, i)) == i
-}
-
-proof fn negative_is_coprime(problem: Problem, charges: [Int]) {
-  require charges.size == problem.width(), are_coprime(charges)
-  claim are_coprime(negative(problem, charges))
-
-  negated = negative(problem, charges)
-  prove every d: Int {
-    if divides_all(d, negated) { divides_all(d, charges) }
+  prove every i, y in b {
+    any x in a { p * x == q * y }
   } by {
-    prove every i in 0..charges.size { charges[i] % d == 0 } by { mirror_twice(problem, i) }
+    prove scaled(within(a, problem.groups[i]), p).has(q * y)
   }
 }
 
-proof fn equal_if_opposite(problem: Problem, a: [Int], b: [Int], count: Int) {
-  require a.size == problem.width(), b.size == a.size, 0 <= count <= a.size
-  require not is_before_negative(problem, a), not is_before_negative(problem, b)
-  require every i in 0..a.size { a[i] == -b[mirror(problem, i)] }
-  claim every i in 0..count { a[i] == b[i] }
+proof fn variant_if_matched(problem: Problem, a: [Int], p: Int, b: [Int], q: Int) {
+  require match_when_scaled(problem, a, p, b, q), problem.is_within_limits(b)
+  require q != 0, p == q or p == -q
+  claim is_variant(problem, a, b)
 
-  if count > 0 { equal_if_opposite(problem, a, b, count - 1) }
+  signed = if p == q { a } else { scaled(a, -1) }
+  prove every group in problem.groups {
+    is_permutation(within(signed, group), within(b, group))
+  } by {
+    prove scaled(within(a, group), p) == scaled(within(signed, group), q)
+    factor_cancels(within(signed, group), within(b, group), q)
+  }
+
+  prove is_rearranged(problem, signed, b)
 }
 
-proof fn proportional_at(problem: Problem, a: [Int], p: Int, b: [Int], q: Int, i: Int) {
-  require match_when_scaled(problem, a, p, b, q), descends(problem, a), descends(problem, b)
-  require p > 0, q != 0, 0 <= i < a.size
-  claim p * a[i] == q * b[if q > 0 { i } else { mirror(problem, i) }]
+proof fn factor_cancels(a: [Int], b: [Int], factor: Int) {
+  require factor != 0, is_permutation(scaled(a, factor), scaled(b, factor))
+  claim is_permutation(a, b)
 
-  group = problem.groups[i]
-  sorted_alike(a[group.start..group.end], p, b[group.start..group.end], q, i - group.start)
-}
-
-spec fn never_rises(numbers: [Int]) -> Bool {
-  every i in 1..numbers.size { numbers[i - 1] >= numbers[i] }
-}
-
-proof fn sorted_alike(a: [Int], p: Int, b: [Int], q: Int, at: Int) {
-  require never_rises(a), never_rises(b), is_permutation(scaled(a, p), scaled(b, q))
-  require p > 0, q != 0, 0 <= at < a.size, a.size == b.size
-  claim p * a[at] == q * b[if q > 0 { at } else { b.size - 1 - at }]
-
-  left = in_order(a, p)
-  right = in_order(b, q)
-  scaling_keeps_order(a, p)  // Both sides are sorted, and a list has only one sorted order.
-  scaling_keeps_order(b, q)
-  permutation_sorted(left, right, (x, y) => x > y)
-}
-
-spec fn in_order(numbers: [Int], factor: Int) -> [Int] {
-  if factor > 0 { scaled(numbers, factor) } else { scaled(numbers, factor).reversed() }
-}
-
-proof fn scaling_keeps_order(numbers: [Int], factor: Int) {
-  require never_rises(numbers)
-  claim never_rises(in_order(numbers, factor))
-  claim is_permutation(scaled(numbers, factor), in_order(numbers, factor))
-}
-
-proof fn equal_if_proportional(a: [Int], p: Int, b: [Int], q: Int) {
-  require are_coprime(a), are_coprime(b), 0 < p <= Int.max_value(), 0 < q <= Int.max_value()
-  require a.size == b.size, every i in 0..a.size { p * a[i] == q * b[i] }
-  claim a == b
-
-  numerator_divides(a, p, b, q)
-  numerator_divides(b, q, a, p)
+  permutation_map(scaled(a, factor), scaled(b, factor), x => x / factor)
+  prove scaled(a, factor).map(x => x / factor) == a, scaled(b, factor).map(x => x / factor) == b
 }
 
 // The numerator of p / q in its lowest terms, by Euclid's algorithm.
@@ -138,11 +91,20 @@ spec fn shared_part(p: Int, x: Int, q: Int, y: Int) -> Int {
 }
 
 proof fn numerator_divides(a: [Int], p: Int, b: [Int], q: Int) {
-  require p > 0, q > 0, a.size == b.size, every i in 0..a.size { p * a[i] == q * b[i] }
+  require p > 0,
+    q > 0,
+    every y in b {
+      any x in a { p * x == q * y or p * x == -q * y }
+    }
+
   claim divides_all(numerator(p, q), b)
 
-  prove every i in 0..b.size { b[i] % numerator(p, q) == 0 } by {
-    multiple_divides(b[i], numerator(p, q), shared_part(p, a[i], q, b[i]))
+  prove every y in b {
+    every x in a {
+      if p * x == q * y or p * x == -q * y { y % numerator(p, q) == 0 }
+    }
+  } by {
+    multiple_divides(y, numerator(p, q), shared_part(p, if p * x == q * y { x } else { -x }, q, y))
   }
 }
 

@@ -1,5 +1,5 @@
-// Why every solution has a standard form. Sort each group, divide out the common factors, and take
-// the negative if that's later in dictionary order. Each step gives an equivalent solution.
+// Why every solution has a standard form. Divide out the common factors, and move to a later
+// variant until there's none. Each step gives an equivalent solution.
 part of standard
 
 spec fn within(charges: [Int], group: Group) -> [Int] {
@@ -14,62 +14,8 @@ spec fn is_rearranged(problem: Problem, a: [Int], b: [Int]) -> Bool {
     and every group in problem.groups { is_permutation(within(a, group), within(b, group)) }
 }
 
-spec fn descending(numbers: [Int]) -> [Int] {
-  opaque
-
-  claim result.size == numbers.size, is_permutation(numbers, result), never_rises(result)
-
-  if numbers.size == 0 { return [] }
-  prove numbers == [numbers[0]] + numbers[1..]
-  inserted(numbers[0], descending(numbers[1..]))
-}
-
-spec fn inserted(number: Int, numbers: [Int]) -> [Int] {
-  opaque
-
-  require never_rises(numbers)
-  claim result.size == numbers.size + 1,
-    is_permutation([number] + numbers, result),
-    never_rises(result)
-  claim result[0] == number or (numbers.size > 0 and result[0] == numbers[0])
-
-  if numbers.size == 0 or number >= numbers[0] { return [number] + numbers }
-  prove numbers == [numbers[0]] + numbers[1..]
-  [numbers[0]] + inserted(number, numbers[1..])
-}
-
-spec fn sorted_in_groups(problem: Problem, charges: [Int]) -> [Int] {
-  opaque
-
-  require charges.size == problem.width()
-  claim result.size == charges.size
-  claim every i, group in problem.groups {
-    result[i] == descending(within(charges, group))[i - group.start]
-  }
-
-  range_list(0, charges.size)
-    .map(i => descending(within(charges, problem.groups[i]))[i - problem.groups[i].start])
-}
-
-proof fn sorting_rearranges(problem: Problem, charges: [Int]) {
-  require charges.size == problem.width()
-  claim is_rearranged(problem, charges, sorted_in_groups(problem, charges))
-  claim match_when_scaled(problem, charges, 1, sorted_in_groups(problem, charges), 1)
-  claim descends(problem, sorted_in_groups(problem, charges))
-
-  sorted = sorted_in_groups(problem, charges)
-  prove every group in problem.groups {
-    within(sorted, group) == descending(within(charges, group))
-  }
-
-  prove every group in problem.groups {
-    scaled(within(sorted, group), 1) == within(sorted, group)
-      and scaled(within(charges, group), 1) == within(charges, group)
-  }
-}
-
 proof fn rearranged_solves(problem: Problem, a: [Int], b: [Int]) {
-  require is_solution(problem, a), is_rearranged(problem, a, b)
+  require is_solution(problem, a), is_arrangement(problem, a, b)
   claim is_solution(problem, b)
 
   prove every sum in problem.sums { cancel.is_zero(sum, b) } by {
@@ -129,23 +75,22 @@ proof fn total_when_scaled(sum: Sum, charges: [Int], factor: Int, count: Int) {
   }
 }
 
-// `form` is what's left of the sorted charges, once `taken` has been divided out.
+// `form` is what's left of the charges, once `taken` has been divided out.
 proof fn divide_out(problem: Problem, charges: [Int], form: [Int], taken: Int) {
-  require is_solution(problem, form), descends(problem, form), 1 <= taken <= problem.limit
+  require is_solution(problem, form), 1 <= taken <= problem.limit
   require match_when_scaled(problem, charges, 1, form, taken)
   require every charge in form { -problem.limit <= taken * charge <= problem.limit }
   decreases problem.limit - taken
   claim has_standard_equivalent(problem, charges)
 
   if are_coprime(form) {
-    choose_sign(problem, charges, form, taken)
+    move_later(problem, charges, form, taken)
   } else {
     prove every factor: Int {
       if factor > 1 and divides_all(factor, form) { has_standard_equivalent(problem, charges) }
     } by {
       smaller = divided(form, factor)
       quotient_solves(problem, smaller, factor)
-      quotient_descends(problem, smaller, factor)
       quotient_matches(problem, charges, smaller, factor, taken)
       divide_out(problem, charges, smaller, taken * factor)
     }
@@ -170,11 +115,6 @@ proof fn quotient_solves(problem: Problem, charges: [Int], factor: Int) {
   }
 }
 
-proof fn quotient_descends(problem: Problem, charges: [Int], factor: Int) {
-  require charges.size == problem.width(), descends(problem, scaled(charges, factor)), factor > 0
-  claim descends(problem, charges)
-}
-
 proof fn quotient_matches(problem: Problem, charges: [Int], form: [Int], factor: Int, taken: Int) {
   require match_when_scaled(problem, charges, 1, scaled(form, factor), taken)
   claim match_when_scaled(problem, charges, 1, form, taken * factor)
@@ -185,56 +125,109 @@ proof fn quotient_matches(problem: Problem, charges: [Int], form: [Int], factor:
   }
 }
 
-proof fn choose_sign(problem: Problem, charges: [Int], form: [Int], taken: Int) {
-  require is_solution(problem, form), descends(problem, form), are_coprime(form)
-  require 1 <= taken <= problem.limit, match_when_scaled(problem, charges, 1, form, taken)
+proof fn move_later(problem: Problem, charges: [Int], form: [Int], factor: Int) {
+  require is_solution(problem, form), are_coprime(form)
+  require factor != 0, -problem.limit <= factor <= problem.limit
+  require match_when_scaled(problem, charges, 1, form, factor)
+  decreases lists_after(problem, form, form.size)
   claim has_standard_equivalent(problem, charges)
 
-  if is_before_negative(problem, form) {
-    negative_solves(problem, form)
-    negative_is_coprime(problem, form)
-    negative_descends(problem, form)
-    negative_matches(problem, charges, form, taken)
+  if not is_last_variant(problem, form) {
+    prove every other: Point {
+      if is_variant(problem, form, other.entries) and is_before(form, other.entries) {
+        has_standard_equivalent(problem, charges)
+      }
+    } by {
+      fewer_after(problem, form, other.entries)
+      if is_rearranged(problem, form, other.entries) {
+        arrangement_serves(problem, charges, form, other.entries, factor)
+        move_later(problem, charges, other.entries, factor)
+      } else {
+        negatives_serve(problem, charges, form, factor)
+        arrangement_serves(problem, charges, scaled(form, -1), other.entries, -factor)
+        move_later(problem, charges, other.entries, -factor)
+      }
+    }
   }
 }
 
-proof fn negative_reverses(problem: Problem, charges: [Int], group: Group, factor: Int) {
-  require charges.size == problem.width(), problem.groups.has(group)
-  claim within(negative(problem, charges), group) == within(scaled(charges, -1), group).reversed()
-  claim scaled(within(negative(problem, charges), group), -factor)
-    == scaled(within(charges, group), factor).reversed()
-}
-
-proof fn negative_solves(problem: Problem, charges: [Int]) {
-  require is_solution(problem, charges)
-  claim is_solution(problem, negative(problem, charges))
-
-  opposite = scaled(charges, -1)
-  quotient_solves(problem, opposite, -1)
-  prove every group in problem.groups {
-    is_permutation(within(opposite, group), within(negative(problem, charges), group))
-  } by {
-    negative_reverses(problem, charges, group, 1)
-  }
-
-  rearranged_solves(problem, opposite, negative(problem, charges))
-}
-
-proof fn negative_matches(problem: Problem, charges: [Int], form: [Int], factor: Int) {
+proof fn negatives_serve(problem: Problem, charges: [Int], form: [Int], factor: Int) {
+  require is_solution(problem, form), are_coprime(form)
   require match_when_scaled(problem, charges, 1, form, factor)
-  claim match_when_scaled(problem, charges, 1, negative(problem, form), -factor)
+  claim is_solution(problem, scaled(form, -1)), are_coprime(scaled(form, -1))
+  claim match_when_scaled(problem, charges, 1, scaled(form, -1), -factor)
 
-  prove every group in problem.groups {
-    is_permutation(
-      scaled(within(charges, group), 1),
-      scaled(within(negative(problem, form), group), -factor),
-    )
-  } by {
-    negative_reverses(problem, form, group, factor)
+  prove scaled(scaled(form, -1), -1) == form
+
+  quotient_solves(problem, scaled(form, -1), -1)
+  quotient_matches(problem, charges, scaled(form, -1), -1, factor)
+  prove every d: Int {
+    if divides_all(d, scaled(form, -1)) { divides_all(d, form) }
   }
 }
 
-proof fn negative_descends(problem: Problem, charges: [Int]) {
-  require charges.size == problem.width(), descends(problem, charges)
-  claim descends(problem, negative(problem, charges))
+proof fn arrangement_serves(
+  problem: Problem,
+  charges: [Int],
+  form: [Int],
+  other: [Int],
+  factor: Int,
+) {
+  require is_solution(problem, form), are_coprime(form), is_arrangement(problem, form, other)
+  require match_when_scaled(problem, charges, 1, form, factor)
+  claim is_solution(problem, other), are_coprime(other)
+  claim match_when_scaled(problem, charges, 1, other, factor)
+
+  rearranged_solves(problem, form, other)
+  prove every i, charge in form { other.has(charge) } by {
+    prove within(other, problem.groups[i]).has(charge)
+  }
+
+  prove every d: Int {
+    if divides_all(d, other) { divides_all(d, form) }
+  }
+
+  prove every group in problem.groups {
+    is_permutation(scaled(within(form, group), factor), scaled(within(other, group), factor))
+  } by {
+    permutation_map(within(form, group), within(other, group), charge => factor * charge)
+  }
+}
+
+// How many lists of `count` charges within the problem's limit are later than the first of these.
+spec fn lists_after(problem: Problem, charges: [Int], count: Int) -> Int {
+  require 0 <= count <= charges.size, problem.is_within_limits(charges)
+  decreases count
+  claim result >= 0
+
+  if count == 0 { return 0 }
+  lists_after(problem, charges, count - 1) * (2 * problem.limit + 1)
+    + problem.limit
+    - charges[count - 1]
+}
+
+proof fn fewer_after(problem: Problem, a: [Int], b: [Int]) {
+  require problem.is_within_limits(a), problem.is_within_limits(b), is_before(a, b)
+  claim lists_after(problem, b, b.size) < lists_after(problem, a, a.size)
+
+  prove every i in 0..a.size {
+    if a[i] < b[i] and every j in 0..i { a[j] == b[j] } {
+      lists_after(problem, b, b.size) < lists_after(problem, a, a.size)
+    }
+  } by {
+    fewer_after_gain(problem, a, b, i, a.size)
+  }
+}
+
+proof fn fewer_after_gain(problem: Problem, a: [Int], b: [Int], at: Int, count: Int) {
+  require problem.is_within_limits(a), problem.is_within_limits(b), 0 <= count <= a.size
+  require 0 <= at < a.size, a[at] < b[at], every j in 0..at { a[j] == b[j] }
+  decreases count
+  claim if count <= at {
+    lists_after(problem, b, count) == lists_after(problem, a, count)
+  } else {
+    lists_after(problem, b, count) < lists_after(problem, a, count)
+  }
+
+  if count > 0 { fewer_after_gain(problem, a, b, at, count - 1) }
 }
