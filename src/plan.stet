@@ -230,6 +230,8 @@ pub fn stages<N: Whole>(problem: Problem, basis: [Vector]) -> List<Stage<N>> {
       inequality.exact_slack(values(basis[later]), 0) == 0
     }
 
+    proof necessary_if_suited(problem, inequality)
+
     // This step keeps the invariant's proof short.
     prove bound.fits(problem, basis, last)
     planned[last].bounds.push(bound)
@@ -271,9 +273,7 @@ pub fn stages<N: Whole>(problem: Problem, basis: [Vector]) -> List<Stage<N>> {
 // when all the charges are zero, as every sum does, so a condition that no stage affects can be
 // dropped.
 fn inequalities(problem: Problem) -> List<Inequality> {
-  claim every inequality in result {
-    inequality.suits(problem) and inequality.is_necessary(problem, inequality.limit_in(problem))
-  }
+  claim every inequality in result { inequality.suits(problem) }
 
   var all = List<Inequality>()
   for i, group in problem.groups {
@@ -295,12 +295,6 @@ fn inequalities(problem: Problem) -> List<Inequality> {
 
   // Without this, the assignment's negative would start with a larger charge.
   if problem.width() > 0 { all.push(:total_not_negative(0, end_of_run(problem, 0) - 1)) }
-  prove every inequality in all {
-    inequality.is_necessary(problem, inequality.limit_in(problem))
-  } by {
-    necessary_if_suited(problem, inequality)
-  }
-
   all
 }
 

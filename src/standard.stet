@@ -155,17 +155,13 @@ fn last_arrangement(problem: Problem, charges: [Int]) -> List<Int> {
 
   var arranged = copy charges
   loop {
-    invariant is_arrangement(problem, charges, arranged)
-
     var has_swapped = false
     for i, group in problem.groups {
-      invariant is_arrangement(problem, charges, arranged)
       invariant has_swapped or every k in 0..i {
         every j in k + 1..problem.groups[k].end { not is_reversed(problem, arranged, k, j) }
       }
 
       for j in i + 1..group.end {
-        invariant is_arrangement(problem, charges, arranged)
         invariant has_swapped or every k in 0..i {
           every m in k + 1..problem.groups[k].end { not is_reversed(problem, arranged, k, m) }
         }

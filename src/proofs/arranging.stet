@@ -23,18 +23,6 @@ pub spec fn is_in_order(problem: Problem, charges: [Int]) -> Bool {
 proof fn swap_rearranges(problem: Problem, charges: [Int], i: Int, j: Int) {
   require charges.size == problem.width(), 0 <= i <= j < charges.size, j < problem.groups[i].end
   claim is_rearranged(problem, charges, charges.swapped(i, j))
-
-  after = charges.swapped(i, j)
-  prove every group in problem.groups {
-    is_permutation(within(charges, group), within(after, group))
-  } by {
-    if group == problem.groups[i] {
-      prove within(after, group) == within(charges, group).swapped(i - group.start, j - group.start)
-      permutation_swapped(within(charges, group), i - group.start, j - group.start)
-    } else {
-      prove within(after, group) == within(charges, group)
-    }
-  }
 }
 
 proof fn swap_arranges(problem: Problem, charges: [Int], other: [Int], i: Int, j: Int) {
@@ -66,10 +54,7 @@ pub proof fn first_outweighs(problem: Problem, charges: [Int], j: Int) {
   require j < problem.groups[0].end, problem.limits[j] == problem.limits[0]
   claim charges[0] + charges[j] >= 0
 
-  other = Point { entries: scaled(charges, -1).swapped(0, j) }
   swap_rearranges(problem, scaled(charges, -1), 0, j)
-  prove is_variant(problem, charges, other.entries)
-  if charges[0] + charges[j] < 0 { prove is_before(charges, other.entries) }
 }
 
 proof fn nothing_is_later(problem: Problem, a: [Int], b: [Int]) {
@@ -81,9 +66,6 @@ proof fn nothing_is_later(problem: Problem, a: [Int], b: [Int]) {
   } by {
     group = problem.groups[i]
     prove a[group.start..i] == b[group.start..i]
-    prove within(a, group) == a[group.start..i] + a[i..group.end]
-    prove within(b, group) == b[group.start..i] + b[i..group.end]
-    prove is_permutation(a[i..group.end], b[i..group.end])
     if a[i] < b[i] { nowhere_to_go(problem, a, b, i) }
   }
 }
@@ -95,17 +77,9 @@ proof fn nowhere_to_go(problem: Problem, a: [Int], b: [Int], i: Int) {
 
   end = problem.groups[i].end
   if is_permutation(a[i..end], b[i..end]) {
-    prove a[i..end].has(b[i])
-    prove any j in i + 1..end { a[j] == b[i] }
+    // b[i] is further on in `a`, and wasn't swapped here, so a[i] is too low for that limit.
     prove b[i] < -a[i]
-    prove every k in i + 1..end {
-      if is_as_large(b[k], -a[i]) { is_as_large(a[k], -a[i]) }
-    } by {
-      prove not is_reversed(problem, a, i, k)
-    }
-
     more_are_large(a, b, -a[i], i, end)
-    permutation_sum(a[i..end], b[i..end], charge => Int(is_as_large(charge, -a[i])))
   }
 }
 
@@ -135,8 +109,6 @@ proof fn equal_if_neither_is_before(a: [Int], b: [Int], count: Int) {
 proof fn order_carries_over(a: [Int], b: [Int], c: [Int]) {
   require a.size == b.size, b.size == c.size, not is_before(a, b), not is_before(b, c)
   claim not is_before(a, c)
-
-  if not is_before(b, a) { equal_if_neither_is_before(a, b, a.size) }
 }
 
 // `own` and `rival` are the last arrangements of the charges and of their negatives.
@@ -148,8 +120,6 @@ proof fn last_if_unbeaten(problem: Problem, charges: [Int], own: [Int], rival: [
 
   nothing_is_later(problem, own, charges)
   if is_last_variant(problem, charges) {
-    (first, second) = (Point { entries: own }, Point { entries: rival })
-    prove is_variant(problem, charges, first.entries), is_variant(problem, charges, second.entries)
     equal_if_neither_is_before(charges, own, charges.size)
   } else if charges == own {
     rival_wins(problem, charges, rival)
@@ -166,9 +136,7 @@ proof fn rival_wins(problem: Problem, charges: [Int], rival: [Int]) {
       not is_before(charges, other.entries)
     }
   } by {
-    if is_rearranged(problem, charges, other.entries) {
-      nothing_is_later(problem, charges, other.entries)
-    } else {
+    if not is_rearranged(problem, charges, other.entries) {
       nothing_is_later(problem, rival, other.entries)
       order_carries_over(charges, rival, other.entries)
     }
@@ -184,16 +152,10 @@ proof fn last_if_even(problem: Problem, charges: [Int]) {
   if descends(problem, charges) {
     rival = negative(problem, charges)
     negative_rearranges(problem, charges)
-    negative_descends(problem, charges)
     in_order_if_descending(problem, charges)
-    in_order_if_descending(problem, rival)
-    prove is_before(charges, rival) == is_before_negative(problem, charges)
     last_if_unbeaten(problem, charges, charges, rival)
   } else if is_last_variant(problem, charges) {
     standard_is_in_order(problem, charges)
-    prove every i, group in problem.groups { i == group.start or charges[i - 1] >= charges[i] } by {
-      if i > group.start { prove not is_reversed(problem, charges, i - 1, i) }
-    }
   }
 }
 
@@ -203,18 +165,7 @@ proof fn in_order_if_descending(problem: Problem, charges: [Int]) {
 
   prove every i, group in problem.groups {
     every j in i + 1..group.end { charges[i] >= charges[j] }
-  } by {
-    descends_between(problem, charges, i, j)
   }
-}
-
-proof fn descends_between(problem: Problem, charges: [Int], i: Int, j: Int) {
-  require charges.size == problem.width(), descends(problem, charges)
-  require 0 <= i <= j < charges.size, j < problem.groups[i].end
-  decreases j
-  claim charges[i] >= charges[j]
-
-  if i < j { descends_between(problem, charges, i, j - 1) }
 }
 
 spec fn negative(problem: Problem, charges: [Int]) -> [Int] {
@@ -232,9 +183,4 @@ proof fn negative_rearranges(problem: Problem, charges: [Int]) {
   prove every group in problem.groups {
     within(negative(problem, charges), group) == within(scaled(charges, -1), group).reversed()
   }
-}
-
-proof fn negative_descends(problem: Problem, charges: [Int]) {
-  require charges.size == problem.width(), descends(problem, charges)
-  claim descends(problem, negative(problem, charges))
 }

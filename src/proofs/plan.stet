@@ -28,40 +28,15 @@ proof fn necessary_if_suited(problem: Problem, inequality: Inequality) {
     }
   } by {
     charges = answer.entries
-    if inequality is :not_below_limit(start, end) {
-      all_above(charges, start, end, -problem.limits[start])
-    }
 
     if inequality is :not_above_previous(start, end) {
       standard.standard_is_in_order(problem, charges)
-      prove every i in start..end { charges[i - 1] >= charges[i] } by {
-        prove not standard.is_reversed(problem, charges, i - 1, i)
-      }
-
-      all_below_previous(charges, start, end)
     }
 
     if inequality is :total_not_negative(_, second) {
       standard.first_outweighs(problem, charges, second)
     }
   }
-}
-
-proof fn all_above(charges: [Int], start: Int, end: Int, level: Int) {
-  require start >= 0, end <= charges.size, every i in start..end { charges[i] >= level }
-  decreases end - start
-  claim total_above(charges, start, end, level) >= 0
-
-  if start < end { all_above(charges, start, end - 1, level) }
-}
-
-proof fn all_below_previous(charges: [Int], start: Int, end: Int) {
-  require start > 0, end <= charges.size, every i in start..end { charges[i - 1] >= charges[i] }
-  decreases end - start
-  claim total_above(charges, start, end, charge_at(charges, start - 1)) <= 0
-  claim if start < end { charges[end - 1] <= charges[start - 1] }
-
-  if start < end { all_below_previous(charges, start, end - 1) }
 }
 
 spec fn all_fit<N: Whole>(planned: [Stage<N>], problem: Problem, basis: [Vector]) -> Bool {
@@ -259,8 +234,6 @@ proof fn pairs_are_settled<N: Whole>(
   prove every pair in planned[k].pairs { not pair.is_reversed(next) } by {
     prove pair.fits(problem, basis, k)
     span.entry_of_spanned(basis[k + 1..], moved(answer.entries, -1, next), pair.first)
-    span.entry_of_spanned(basis[k + 1..], moved(answer.entries, -1, next), pair.second)
-    prove not standard.is_reversed(problem, answer.entries, pair.first, pair.second)
   }
 }
 

@@ -44,7 +44,6 @@ proof fn moving_back_generates(
   } by {
     prove entries_at(values(vector), order) == values(moved_basis[k])
     same_solutions(rows, moved_rows, order, values(vector))
-    prove values(vector)[order[first_nonzero(moved_basis[k])]] != 0
   }
 
   prove every point: Point {
@@ -53,9 +52,7 @@ proof fn moving_back_generates(
     }
   } by {
     other = Point { entries: entries_at(point.entries, order) }
-    same_solutions(rows, moved_rows, order, point.entries)
     picking_keeps_span(basis, moved_basis, places, other.entries)
-    prove entries_at(other.entries, places) == point.entries
   }
 }
 
@@ -64,8 +61,6 @@ proof fn places_undo(order: [Int], places: [Int]) {
   require are_below(order, order.size), are_below(places, order.size)
   require every i, place in places { order[place] == i }
   claim every k, i in order { places[i] == k }
-
-  permutation_distinct(order, range_list(0, order.size), i => i)
 }
 
 proof fn same_solutions(rows: [Vector], moved_rows: [Vector], order: [Int], point: [Int]) {
@@ -102,10 +97,7 @@ proof fn picking_keeps_span(after: [Vector], before: [Vector], indexes: [Int], p
   decreases before.size
   claim spans(after, entries_at(point, indexes))
 
-  span.has_first_multiple(before, point)
-  if before.size == 0 {
-    span.spans_origin(after, entries_at(point, indexes))
-  } else {
+  if before.size > 0 {
     prove every x: span.Multiple {
       if spans(before[1..], moved(point, -x.value, values(before[0]))) {
         spans(after, entries_at(point, indexes))
@@ -113,8 +105,6 @@ proof fn picking_keeps_span(after: [Vector], before: [Vector], indexes: [Int], p
     } by {
       rest = moved(point, -x.value, values(before[0]))
       picking_keeps_span(after[1..], before[1..], indexes, rest)
-      prove entries_at(rest, indexes)
-        == moved(entries_at(point, indexes), -x.value, values(after[0]))
       span.spans_by(after, entries_at(point, indexes), x)
     }
   }

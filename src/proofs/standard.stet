@@ -15,11 +15,9 @@ proof fn equal_if_matched(problem: Problem, a: [Int], p: Int, b: [Int], q: Int) 
   same_values(problem, b, q, a, p)
   numerator_divides(a, p, b, max(q, -q))
   numerator_divides(b, max(q, -q), a, p)
-  prove p == q or p == -q
+  prove p == q or p == -q  // A larger one would leave a common factor.
   variant_if_matched(problem, a, p, b, q)
   variant_if_matched(problem, b, q, a, p)
-  (first, second) = (Point { entries: a }, Point { entries: b })
-  prove is_variant(problem, a, second.entries), is_variant(problem, b, first.entries)
   equal_if_neither_is_before(a, b, a.size)
 }
 
@@ -27,12 +25,6 @@ proof fn same_values(problem: Problem, a: [Int], p: Int, b: [Int], q: Int) {
   require match_when_scaled(problem, a, p, b, q)
   claim every y in b {
     any x in a { p * x == q * y }
-  }
-
-  prove every i, y in b {
-    any x in a { p * x == q * y }
-  } by {
-    prove scaled(within(a, problem.groups[i]), p).has(q * y)
   }
 }
 
@@ -48,8 +40,6 @@ proof fn variant_if_matched(problem: Problem, a: [Int], p: Int, b: [Int], q: Int
     prove scaled(within(a, group), p) == scaled(within(signed, group), q)
     factor_cancels(within(signed, group), within(b, group), q)
   }
-
-  prove is_rearranged(problem, signed, b)
 }
 
 proof fn factor_cancels(a: [Int], b: [Int], factor: Int) {

@@ -157,13 +157,8 @@ proof fn negatives_serve(problem: Problem, charges: [Int], form: [Int], factor: 
   claim is_solution(problem, scaled(form, -1)), are_coprime(scaled(form, -1))
   claim match_when_scaled(problem, charges, 1, scaled(form, -1), -factor)
 
-  prove scaled(scaled(form, -1), -1) == form
-
   quotient_solves(problem, scaled(form, -1), -1)
   quotient_matches(problem, charges, scaled(form, -1), -1, factor)
-  prove every d: Int {
-    if divides_all(d, scaled(form, -1)) { divides_all(d, form) }
-  }
 }
 
 proof fn arrangement_serves(
@@ -181,10 +176,6 @@ proof fn arrangement_serves(
   rearranged_solves(problem, form, other)
   prove every i, charge in form { other.has(charge) } by {
     prove within(other, problem.groups[i]).has(charge)
-  }
-
-  prove every d: Int {
-    if divides_all(d, other) { divides_all(d, form) }
   }
 
   prove every group in problem.groups {
