@@ -27,6 +27,23 @@ if grep -q '^ *6  *1  *-4 ' out; then echo "hypercharge should be forbidden"; ex
 "$PROGRAM" "$examples/chiral.txt" --limit 300 | awk 'NR > 2 { $1 = $1; print }' > out
 [ -s out ] && cmp sifted out || { echo "the chiral sets differ from the sifted ones"; exit 1; }
 
+# Tight limits put a wide range within reach, whether the wide particle is listed last or first.
+{ echo 'particle N copies 3'; grep -v '^particle N' "$examples/wide-neutrinos.txt"; } > wide-first
+tight='(Q from -1 to 1, u from -1 to 1, d from -1 to 1, L from -1 to 1, e from -1 to 1)'
+for file in "$examples/wide-neutrinos.txt" wide-first; do
+  timeout 20 "$PROGRAM" "$file" > out || { echo "$file failed, or took over 20 s"; exit 1; }
+  expect_line "8 assignments with charges from -100 to 100 $tight:"
+done
+
+# A limit on one of five interchangeable fermions keeps just the assignments with a charge that small.
+count=$("$PROGRAM" "$examples/five-fermions.txt" --limit 200 | awk 'NR > 2 {
+  for (i = 2; i <= NF; i++) if (-20 <= $i && $i <= 20) { kept++; next }
+} END { print kept }')
+printf 'particle x copies 4\nparticle y limit 20\nsum charges\nsum cubes\n' | "$PROGRAM" - -l 200 > out
+rows=$(awk 'NR > 2 { if ($6 < -20 || $6 > 20) exit; rows++ } END { print rows }' out)
+[ "$rows" -eq "$count" ] && [ $(($(wc -l < out) - 2)) -eq "$count" ] ||
+  { echo "expected $count rows with y within 20, not $rows"; exit 1; }
+
 # All but one of about 5 million assignments are dropped.
 printf 'particle a\nscalar H\nallow: 1/1999 a + 1/2000 H\n' | "$PROGRAM" - --limit 2000 > out
 expect_line '1 assignment with charges from -2000 to 2000:'
