@@ -16,7 +16,7 @@ size   Q   u   d   L   e   N
    4   1   0  -2  -3   2   4
 ```
 
-An assignment's size is the largest magnitude of its charges. `--limit N` replaces the file's size
+An assignment's size is the largest magnitude of its charges. `--limit N` replaces the problem's size
 limit, and `-` in place of a file reads standard input.
 
 If there's nothing to list, it says that there's nothing within the limit. Only when the linear sums
@@ -42,6 +42,38 @@ term is multiplied by its particle's multiplicity,** so leave that out of the we
 Particles are interchangeable if they have the same multiplicity and the same weight in every sum, as
 copies always do. Assignments count as one if they differ only by swapping such particles, or by a
 common factor, which may be negative.
+
+## A limit for one particle
+
+A `particle` or `scalar` line may take `limit N`, in any order with `multiplicity` and `copies`. It
+bounds the magnitude of each of that particle's charges, once common factors are removed.
+examples/wide-neutrinos.txt keeps three families within 1 and lets the neutrinos go up to 100:
+
+```text
+limit 100
+particle Q multiplicity 6 copies 3 limit 1
+particle N copies 3
+```
+
+The problem's limit is still needed and still bounds every charge, and it's the only one that
+`--limit` replaces. The heading names each particle whose own limit is below it.
+
+A limit doesn't change which particles are interchangeable. An assignment is listed once if any of
+its swaps is within the limits, and is printed in an order that is:
+
+```text
+limit 3
+particle a limit 1
+particle b copies 2
+sum charges
+```
+```text
+3 assignments with charges from -3 to 3 (a from -1 to 1):
+size   a  b.1  b.2
+   1   1    0   -1
+   2   1    1   -2
+   3   1    2   -3
+```
 
 ## Couplings and scalars
 
@@ -103,6 +135,12 @@ at a time, in the order of the particles. The last unknown of each sum of square
 guessed, but found as an integer root of a polynomial, so list last any particle that only some of
 those sums mention. All arithmetic is exact, and moves to wider integers when it has to.
 
+A particle's own limit narrows its unknowns' ranges. Among particles in the same sums of squares and
+cubes, those with lower limits are searched first, so that the widest are found as roots. A limit
+that's only a little tighter than those of interchangeable particles can cost more than it saves,
+as their order is then less certain: five fermions with limits from 196 to 200 take seven times as
+long as with 200 for all.
+
 Couplings are tested on each assignment as it's found, so those that they drop take no memory. They
 don't shorten the search: a scalar's charge is guessed even if an `allow` fixes it, so list scalars
 last. A coupling's test keeps each distinct total of its terms, which is costly only if it has dozens
@@ -118,15 +156,18 @@ On four cores, from the fastest machine that was tried to the slowest:
 | examples/five-fermions.txt | 1000 | 307,838 | 6 to 16 s | 45 MB |
 | examples/three-families.txt, with 18 charges | 7 | 1,358,387 | 14 to 33 s | 310 MB |
 | The same with the Higgs's lines above, on one machine | 7 | 954,197 | 34 s | 220 MB |
+| examples/wide-neutrinos.txt, on one machine | 100 | 8 | under 0.1 s | 2 MB |
+| The same | 300,000 | 8 | 5 s | 2 MB |
 
 ## What's proved and what's tested
 
-The proofs begin with the particles, terms and limit that the parser has read, and end with the
+The proofs begin with the particles, terms and limits that the parser has read, and end with the
 answer that's handed over to be printed. They're about runs that finish, and rely on the claims of
 Stet's own libraries, such as its big integers. `stet prove --list-claims` lists the claims.
 
 **Proved of the problem that's solved** (`to_problem` in src/written.stet):
 - It has one charge for each copy of each particle, under that copy's name, and the limit you gave.
+- Each charge's limit is the lower of that and its particle's own.
 - Each of its sums is yours, with your weights, fractions and multiplicities, times a positive number.
   One with no terms leaves out the scalars.
 - Each of its couplings is yours, with your weights and fractions, times a positive number.
@@ -135,26 +176,28 @@ Stet's own libraries, such as its big integers. `stet prove --list-claims` lists
 
 **Proved of its answer** (`solve` in src/solve.stet):
 - It's "nothing of any size" exactly when only zeros cancel the linear sums, however large the charges.
-- Otherwise no assignment is missing. If charges within the limit cancel every sum, meet every coupling
+- Otherwise no assignment is missing. If charges within their limits cancel every sum, meet every coupling
   and aren't all zero, then a common factor and swaps turn them into a listed assignment. This covers
   the linear solver, the bounds, the polynomials and their roots, the test of the couplings, the move
   to wider integers and the split among the cores.
 - A common factor and swaps never change whether the couplings are met.
 
 **Checked on every run,** before anything is printed: each assignment makes every sum zero, meets every
-`allow` and `forbid`, is within the limit and is in one standard form, and the catalog is in order of
-size with no repeats. The program stops if that fails. It's proved that the check is exact, however
-large the numbers, and that no two different assignments in that form are related by a factor and swaps.
+`allow` and `forbid`, has each charge within its limit and is in one standard form, and the catalog is
+in order of size with no repeats. The program stops if that fails. It's proved that the check is exact,
+however large the numbers, and that no two different assignments in that form are related by a factor
+and swaps, even between particles with different limits.
 
 **Only tested:**
-- Reading the file's text into particles and terms, and so refusing a scalar in a sum.
-- The options, the exit codes and printing.
+- Reading the file's text into particles, terms and limits, and so refusing a scalar in a sum.
+- The options, the exit codes and printing, including the limits that the heading names.
 - That a run finishes: the search ends, and neither it nor the check stops the program.
-- Speed and memory, and so that the last unknown is found as a root and not by trying every value, and
-  that dropped assignments aren't kept.
+- Speed and memory, and so that the last unknown is found as a root and not by trying every value, that
+  a tight limit shortens the search, and that dropped assignments aren't kept.
 - The order of the columns, and of assignments that have the same size.
 
 The tests write out random problems, and compare the printed table with a model that tries every
 assignment. They draw copies, fractions and sums with no terms, from two charges with a limit of up to
-400 to nine with a limit of 1, and scalars and couplings for up to six charges. The built program is
-also run on larger problems with known answers, such as three families of the Standard Model.
+400 to nine with a limit of 1, and scalars, couplings and particles' own limits for up to six charges.
+The built program is also run on larger problems with known answers, such as three families of the
+Standard Model.
