@@ -166,8 +166,8 @@ answer that's handed over to be printed. They're about runs that finish, and rel
 Stet's own libraries, such as its big integers. `stet prove --list-claims` lists the claims.
 
 **Proved of the problem that's solved** (`to_problem` in src/written.stet):
-- It has one charge for each copy of each particle, under that copy's name, and the limit you gave.
-- Each charge's limit is the lower of that and its particle's own.
+- It has one charge for each copy of each particle, under that copy's name.
+- Each charge's limit is the lower of the problem's limit and its particle's own.
 - Each of its sums is yours, with your weights, fractions and multiplicities, times a positive number.
   One with no terms leaves out the scalars.
 - Each of its couplings is yours, with your weights and fractions, times a positive number.
@@ -182,18 +182,23 @@ Stet's own libraries, such as its big integers. `stet prove --list-claims` lists
   to wider integers and the split among the cores.
 - A common factor and swaps never change whether the couplings are met.
 
-**Checked on every run,** before anything is printed: each assignment makes every sum zero, meets every
-`allow` and `forbid`, has each charge within its limit and is in one standard form, and the catalog is
-in order of size with no repeats. The program stops if that fails. It's proved that the check is exact,
-however large the numbers, and that no two different assignments in that form are related by a factor
-and swaps, even between particles with different limits.
+**Checked on every run,** before anything is printed:
+- Each assignment makes every sum zero, and meets every `allow` and `forbid`.
+- Its charges are within their limits, have no common factor and aren't all zero.
+- No two assignments differ only by a common factor and swaps, even between particles with different
+  limits.
+- The smallest come first.
+
+The program stops if the check fails. It's proved that a catalog which passes keeps all four rules,
+however large the numbers.
 
 **Only tested:**
 - Reading the file's text into particles, terms and limits, and so refusing a scalar in a sum.
 - The options, the exit codes and printing, including the limits that the heading names.
 - That a run finishes: the search ends, and neither it nor the check stops the program.
-- Speed and memory, and so that the last unknown is found as a root and not by trying every value, that
-  a tight limit shortens the search, and that dropped assignments aren't kept.
+- Speed and memory, including that the last unknown is found as a root and that dropped assignments
+  aren't kept. A particle's limit shortens the searches that are tested, but it can make others much
+  slower, as REVIEWS.md shows.
 - The order of the columns, and of assignments that have the same size.
 
 The tests write out random problems, and compare the printed table with a model that tries every
