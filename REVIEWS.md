@@ -79,3 +79,41 @@ README.md or NOTES.md admits each of these, except the last.
    16M, three families at a limit of 6 still listed all 435,304 rows. Memory wasn't exhausted for real.
 6. **Hundreds of copies are slow even at a limit of 1.** `particle x copies 500` with only `sum squares`
    takes 30 s to find nothing. It isn't counted as a bug, since a physicist is unlikely to ask it.
+
+## 2027-01-08, second review, of bcc194b
+
+No new bug. The code hasn't changed since the review above, so its bug and its six gaps are still open.
+
+**Tried,** where that review didn't look:
+- The ticket's second rule, against a build of 1756841, from before particles had limits. About 1,200
+  random problems, some with limits at or above the problem's, and 11 larger ones printed the same
+  bytes in about the same time.
+- About 13,000 problems built from a known answer, with tight particles beside charges of up to
+  2^63 - 1. Each listed its answer within 3 s.
+- About 18,000 problems of 7 to 12 charges, with shuffled lines and different limits on interchangeable
+  particles. Each catalog matched the one without those limits, sifted by a separate script.
+- The ticket's three families with each other particle as the wide one, with one to six neutrinos, and
+  with the rest within 2, 3 or 4. At a limit of 100 (30 for six neutrinos), none took over 3 s.
+- README.md's printed catalogs, the order of 200 columns, 2,000 particles, spellings of `--limit`, the
+  places in error messages, one core, Ctrl-C, a slow writer and a full nonblocking pipe.
+
+### For the owner to decide
+
+7. **A weight such as `1e-3` is read as two terms if there's a particle named `e`,** as there is in
+   every Standard Model example. Nothing warns of it, though `0.001` is refused. This lists
+   (0, 1, -1), which cancels u + e - 3 Q, while `1/1000 Q` gives (1000, -1, -999):
+
+   ```text
+   limit 1000
+   particle Q
+   particle u
+   particle e
+   sum charges
+   sum charges: u + 1e-3 Q
+   ```
+
+   It isn't counted as a bug, since README.md offers only fractions, and `2e-3Q` could fairly mean
+   2 e - 3 Q.
+8. **A name with a bar or a subscript digit is refused, with a message about something else.**
+   `particle ν̄` and `particle ν₁` get "expected `multiplicity`, `copies` or `limit`". So does `ū` if
+   it's typed as `u` and a combining bar, though the single character is accepted and looks the same.
