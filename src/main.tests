@@ -295,6 +295,40 @@ test "a particle's limit has to be 1 or more, and given once" with scenarios {
   })
 }
 
+test "a weight in scientific notation is refused" with scenarios {
+  message = "write the weight as a fraction or a whole number, not in scientific notation"
+  with_tool(() => {
+    expect run_command(
+      "-",
+      input: "limit 1000\nparticle Q\nparticle u\nparticle e\nsum charges\nsum charges: u + 1e-3 Q\n",
+    ) == refused(1, "line 6, column 18: {message}")
+    expect run_command(
+      "-",
+      input: "limit 3\nparticle Q\nparticle E\nsum charges\nforbid: Q+2E+3Q\n",
+    ) == refused(1, "line 5, column 11: {message}")
+  })
+}
+
+test "terms that only resemble scientific notation are read as terms" with scenarios {
+  problem = """
+    limit 5
+    particle Q
+    particle u
+    particle e
+    particle e3
+    sum charges: Q + u + e
+    sum charges: u+2e - 3Q
+    allow: 1e-Q-3e3
+    forbid: 2 e-3Q
+    """
+  catalog = """
+    1 assignment with charges from -5 to 5:
+    size   Q   u   e  e3
+       5   1  -5   4   1
+    """
+  with_tool(() => { expect run_command("-", input: problem) == printed(catalog) })
+}
+
 test "each kind of failure has its message and its exit code" with scenarios {
   with_tool(() => {
     write_file("binary", [u8(0xff)])
