@@ -149,6 +149,42 @@ test "a mistake in a coupling is reported where it is" {
     == Mistake { place: scan.Position { line: 2, column }, message }
 }
 
+// The floating-point reader says what a number is, so this doesn't depend on the parser's own rule.
+test "no number with a signed exponent is read as terms, whatever the particles are" {
+  header = "particle Q\nparticle e\nparticle E\nparticle e3\nparticle E3\n"
+  lead = each("sum charges: ", "sum cubes:-", "allow: Q + ", "forbid:Q-1/", "allow: 2 / ")
+  for length in 1..=5 {
+    for code in 0..7.pow(length) {
+      weight = List
+        .filled_by(length, i => ["0", "3", ".", "e", "E", "+", "-"][code / 7.pow(i) % 7])
+        .join("")
+      has_inner_sign = weight.find_in(ascii_set("+-")) is some(at) and at > 0
+      if weight.to_float() is none or not has_inner_sign { continue }
+
+      mistake = mistake_in("limit 1\n{header}{lead}{weight} Q")
+      expect mistake?.place == scan.Position { line: 7, column: lead.size + 1 }
+      expect mistake?.message.contains("fraction") == true
+    }
+  }
+}
+
+test "a space, or a missing sign or digit, leaves a term for a particle named e" {
+  header = "particle Q\nparticle e\nparticle e3\nparticle x2e\n" + each("sum cubes:", "allow:")
+  (close, spaced) = each(
+    ("2 e-3Q", "2 e - 3 Q"),
+    ("2e -3Q", "2 e - 3 Q"),
+    ("2e- 3Q", "2 e - 3 Q"),
+    ("2e-Q", "2 e - Q"),
+    ("e+3Q", "e + 3 Q"),
+    ("2e3", "2 e3"),
+    ("2e3-3Q", "2 e3 - 3 Q"),
+    ("1/2e+Q", "1/2 e + Q"),
+    ("x2e-3Q", "x2e - 3 Q"),
+    ("Q+2e#-3", "Q + 2 e"),
+  )
+  expect read_problem(header + close, 1) == read_problem(header + spaced, 1)
+}
+
 test "the words that begin lines may be names" {
   text = "particle allow\nparticle forbid\nparticle scalar\nsum cubes: allow + 2 forbid + 3 scalar"
   expect read_problem(text, 1).sums == [sum_of(:cubes, [1, 2, 3])]
