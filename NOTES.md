@@ -1,9 +1,7 @@
 # Notes
 
 ## Open questions about the spec
-1. Should different limits keep two particles from being interchangeable? The ticket that added them
-   doesn't say so, and rule 2 below forbids listing a swap twice, so they don't. With `particle a limit 1`,
-   `particle b` and a limit of 2, (1, 0) is listed and (0, 1) isn't, and (1, 2) stands for (2, 1) too.
+None.
 
 ## Rules that must always hold
 1. Every assignment that I'm shown cancels my sums and meets each `allow` and `forbid` exactly,
@@ -17,6 +15,7 @@
    empty within my limits.
 6. A problem in which no particle's limit is below the problem's has the answer and the speed that it
    would have with no such limits.
+7. A weight in scientific notation is never read as two terms.
 
 ## Other rules
 - Giving every particle, scalars included, the charge 0 isn't counted as an assignment.
@@ -46,6 +45,8 @@
   NEL, U+2028 or U+2029.
 - A sum with no terms also covers particles that are listed below it.
 - A particle or a scalar may be given `limit` once, and it has to be 1 or more.
+- The rule against scientific notation also covers a denominator, as in `1/2e-3 Q`, and a number with a
+  decimal point. The mistake's place is where that number starts.
 - Each number in a file has to be below 2^63. What's computed from them has no limit.
 - A problem with n charges, counting copies and scalars, is refused as a mistake if 32 n² bytes are
   more than the memory of the machine or its container, or than `STET_MEMORY` if that's set.

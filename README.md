@@ -39,6 +39,11 @@ sum squares: 3/7 Q - e              # 3/7 × 6 (Q.1² + Q.2² + Q.3²) - e² = 0
 A sum is over all the particles unless it lists its terms, whose weights may be fractions. **Each
 term is multiplied by its particle's multiplicity,** so leave that out of the weight.
 
+Scientific notation is refused, so write `1/1000 Q` for `1e-3 Q`. In a sum or a coupling, it's a mistake
+for a number to be followed, with no spaces, by `e` or `E`, a sign and a digit, as in `2e-3Q`. If you
+mean a particle named e, add a space: `2e - 3Q` and `2 e-3Q` are two terms, as is `2e-Q`. `2e3` is
+twice a particle named e3.
+
 Particles are interchangeable if they have the same multiplicity and the same weight in every sum, as
 copies always do. Assignments count as one if they differ only by swapping such particles, or by a
 common factor, which may be negative.

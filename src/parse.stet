@@ -18,6 +18,7 @@ type Draft {
 }
 
 const digits = ascii_set("0123456789")
+const digits_or_point = ascii_set("0123456789.")
 
 // `limit`, if there is one, takes the place of the file's. Each copy counts toward `max_charges`.
 pub fn read_problem(
@@ -157,9 +158,14 @@ fn read_term(edit scanner: Scanner, particles: [Particle], is_first: Bool) -> (T
   has_sign = is_negative or scanner.eat_token("+")
   if not has_sign and not is_first { fail scanner.error("expected `+` or `-`") }
 
+  refuse_exponent(scanner)
   has_weight = scanner.skip_to_token() is some('0'..='9')
   magnitude = if has_weight { read_number(edit scanner) } else { 1 }
-  denominator = if has_weight and scanner.eat_token("/") { read_positive(edit scanner) } else { 1 }
+  var denominator: Positive = 1
+  if has_weight and scanner.eat_token("/") {
+    refuse_exponent(scanner)
+    denominator = read_positive(edit scanner)
+  }
 
   start = token_start(edit scanner)
   name = read_name(edit scanner)
@@ -167,6 +173,21 @@ fn read_term(edit scanner: Scanner, particles: [Particle], is_first: Bool) -> (T
     else fail scanner.error_at(start, "no particle named {name} is listed above")
   numerator = if is_negative { -magnitude } else { magnitude }
   (Term { particle, numerator, denominator }, start)
+}
+
+// Fails if a number such as 2e-3 or 1.5E+3 is next. With a particle named e, the first would
+// otherwise be read as the terms 2 e and -3.
+fn refuse_exponent(scanner: Scanner) {
+  var ahead = copy scanner
+  start = token_start(edit ahead)
+  has_number = ahead.eat_while(digits_or_point).find_in(digits) is not none
+  has_mark = has_number and (ahead.eat("e") or ahead.eat("E"))
+  if has_mark and (ahead.eat("+") or ahead.eat("-")) and ahead.peek() is some('0'..='9') {
+    fail scanner.error_at(
+      start,
+      "write the weight as a fraction or a whole number, not in scientific notation",
+    )
+  }
 }
 
 fn read_name(edit scanner: Scanner) -> Text {
