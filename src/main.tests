@@ -329,6 +329,30 @@ test "terms that only resemble scientific notation are read as terms" with scena
   with_tool(() => { expect run_command("-", input: problem) == printed(catalog) })
 }
 
+test "names may have bars and subscripts, however they're typed" with scenarios {
+  problem = """
+    limit 2
+    particle ν\u{304}
+    particle ν₁ multiplicity 2
+    particle \u{16b} multiplicity 3
+    sum charges: ν\u{304} + ν₁
+    sum charges: ν₁ + 2/3 u\u{304}
+    """
+  catalog = """
+    1 assignment with charges from -2 to 2:
+    size   ν\u{304}  ν₁   \u{16b}
+       2   2  -1   1
+    """
+  with_tool(() => { expect run_command("-", input: problem) == printed(catalog) })
+}
+
+test "a name that runs into another character is refused as a name" with scenarios {
+  with_tool(() => {
+    expect run_command("-", input: "limit 2\nparticle e^c\nparticle u\nsum charges\n")
+      == refused(1, "line 2, column 11: a name can't contain `^` (U+005E)")
+  })
+}
+
 test "each kind of failure has its message and its exit code" with scenarios {
   with_tool(() => {
     write_file("binary", [u8(0xff)])
