@@ -185,6 +185,65 @@ test "a space, or a missing sign or digit, leaves a term for a particle named e"
   expect read_problem(header + close, 1) == read_problem(header + spaced, 1)
 }
 
+// Every character that Unicode assigns, but the line breaks.
+fn assigned_characters() -> List<Char> {
+  List
+    .filled_by(0x110000, code => u32(code))
+    .filter_map(code => Char.of(code))
+    .filter(c => unicode.category(c) is not (:unassigned | :private_use) and not is_line_break(c))
+}
+
+test "any character after a name joins it, ends it, or is refused as part of a name" {
+  set_time_limit(120s)
+  keyword = each("particle", "scalar  ")
+  for c in assigned_characters() {
+    text = "limit 1\n{keyword} a{c}"
+    label = unicode.category(c).label
+    if label[0] is 'L' | 'M' or "0123456789₀₁₂₃₄₅₆₇₈₉_'".contains("{c}") {
+      expect read_problem(text).names == ["a{c}"]
+    } else if c is ' ' | '\t' | '#' {
+      expect read_problem(text).names == ["a"]
+    } else {
+      mistake = mistake_in(text)
+      expect mistake?.place == scan.Position { line: 2, column: 11 }
+      expect mistake?.message.contains("name") == true
+    }
+  }
+}
+
+test "a name can't begin with a mark or a subscript" {
+  expect mistake_in("particle {each("\u{304}u", "₁")}")?.message == "expected a particle's name"
+}
+
+// Pairs of different spellings that Unicode counts as the same name.
+fn equivalent_spellings() -> List<(Text, Text)> {
+  letters = assigned_characters().filter(c => unicode.is_letter(c)).map(c => "{c}")
+  (letters + ["u\u{304}\u{323}", "\u{16b}\u{323}₁"])
+    .map(name => (name, unicode.nfd(name)))
+    .filter(((name, decomposed)) => name != decomposed)
+}
+
+test "equivalent spellings are one name everywhere, and it's kept as it was listed" {
+  set_time_limit(120s)
+  for (a, b) in equivalent_spellings() {
+    for (listed, used) in [(a, b), (b, a)] {
+      header = "limit 1\nparticle x\nparticle {listed}\n"
+      problem = read_problem(header + "sum cubes: x + 2 {used}\nallow: {used} + {listed}")
+      expect problem.names == ["x", listed] and problem.sums == [sum_of(:cubes, [1, 2])]
+      expect problem.couplings == [coupling_of(:allow, [1, 1])]
+      expect mistake_in(header + "scalar {used}")?.message
+        == "there's already a particle named {used}"
+      expect mistake_in(header + "sum cubes: {listed} - {used}")?.message
+        == "{listed} is in this sum twice"
+    }
+  }
+}
+
+test "names that only look alike are different" {
+  names: List<Text> = ["ν₁", "ν1", "ν", "ν\u{304}", "ν\u{305}", "\u{b5}", "\u{3bc}", "ℓ", "l"]
+  expect read_problem(names.map(name => "scalar {name}").join("\n"), 1).names == names
+}
+
 test "the words that begin lines may be names" {
   text = "particle allow\nparticle forbid\nparticle scalar\nsum cubes: allow + 2 forbid + 3 scalar"
   expect read_problem(text, 1).sums == [sum_of(:cubes, [1, 2, 3])]

@@ -21,6 +21,17 @@ test "a column is as wide as its name is on the screen" {
   expect printed(problem, [[1, -1]])[1..] == ["size  电子  ννν", "   1     1   -1"]
 }
 
+test "a name's marks take no room in its column, and it's printed as it was listed" {
+  name =
+    each("ν\u{304}₁₂", "\u{16b}₁₂", "u\u{304}₁₂", "u\u{304}\u{323}\u{20d7}₁₂", "\u{1112}\u{1161}₁")
+  problem = parse.read_problem("particle {name} limit 1\nparticle b multiplicity 2", 2)
+  expect printed(problem, [[1, -1]]) == [
+    "1 assignment with charges from -2 to 2 ({name} from -1 to 1):",
+    "size  {name}   b",
+    "   1    1  -1",
+  ]
+}
+
 test "the heading names tighter limits in the file's order, and not the columns'" {
   text = "particle a limit 4\nscalar S copies 2 limit 2\nparticle b limit 3\nparticle c limit 5"
   expect printed(parse.read_problem(text, 5), [[1, 0, 0, 0, 0]])[..2] == [
