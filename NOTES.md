@@ -34,9 +34,10 @@ None.
 - Assignments of one size are ordered by the total of their magnitudes, and then in dictionary order.
 - Columns follow the file's order, except that a particle moves up beside the earlier ones that it's
   interchangeable with.
-- A name is a letter of any alphabet, and then letters, digits, `_` or `'`. Case matters. The words
-  that begin lines, such as `allow` and `scalar`, may be names too. No name may be listed twice, as
-  a particle or as a scalar.
+- Case matters in a name. The words that begin lines, such as `allow` and `scalar`, may be names too.
+  No name may be listed twice, in any spelling, as a particle or as a scalar.
+- The white space within a line is spaces and tabs. So a no-break space straight after a particle's
+  name is refused as part of the name.
 - A sum or a coupling may name a particle only below the line that lists it, and can't name one copy.
   A sum may name it once, and a coupling any number of times. A coupling needs at least one term.
 - A scalar can't be given a multiplicity, even 1, or be named in a sum, even with a weight of 0. A

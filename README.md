@@ -44,6 +44,11 @@ for a number to be followed, with no spaces, by `e` or `E`, a sign and a digit, 
 mean a particle named e, add a space: `2e - 3Q` and `2 e-3Q` are two terms, as is `2e-Q`. `2e3` is
 twice a particle named e3.
 
+A name is a letter of any alphabet, and then letters, digits, `_`, `'`, combining marks or the
+subscripts ₀ to ₉, as in `ν̄` or `ν₁`. Spellings that Unicode counts as canonically equivalent, such as
+`ū` as one character or two, are one name, which is printed as its `particle` or `scalar` line has it.
+`ν₁` and `ν1` are different names, and `e^c` is refused.
+
 Particles are interchangeable if they have the same multiplicity and the same weight in every sum, as
 copies always do. Assignments count as one if they differ only by swapping such particles, or by a
 common factor, which may be negative.

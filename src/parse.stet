@@ -88,7 +88,11 @@ fn Draft.read_line(edit self, line: Str) {
 fn read_particle(edit scanner: Scanner, earlier: [Particle], is_scalar: Bool) -> Particle {
   name_start = token_start(edit scanner)
   name = read_name(edit scanner)
-  if earlier.any(particle => particle.name == name) {
+  if scanner.peek() is some(next) and next is not (' ' | '\t' | '#') {
+    fail scanner.error("a name can't contain {described(next)}")
+  }
+
+  if find_particle(earlier, name) is not none {
     fail scanner.error_at(name_start, "there's already a particle named {name}")
   }
 
@@ -169,7 +173,7 @@ fn read_term(edit scanner: Scanner, particles: [Particle], is_first: Bool) -> (T
 
   start = token_start(edit scanner)
   name = read_name(edit scanner)
-  particle = particles.find_where(each => each.name == name)
+  particle = find_particle(particles, name)
     else fail scanner.error_at(start, "no particle named {name} is listed above")
   numerator = if is_negative { -magnitude } else { magnitude }
   (Term { particle, numerator, denominator }, start)
@@ -196,11 +200,27 @@ fn read_name(edit scanner: Scanner) -> Text {
     fail scanner.error_at(start, "expected a particle's name")
   }
 
-  read_word(edit scanner)
+  scanner.eat_chars_while(c => is_in_word(c) or c is '₀'..='₉' or is_mark(c))
 }
 
-fn read_word(edit scanner: Scanner) -> Text {
-  scanner.eat_chars_while(c => unicode.is_letter(c) or c is '0'..='9' | '_' | '\'')
+// Spellings that are canonically equivalent, such as ū and u with a combining bar, are one name.
+fn find_particle(particles: [Particle], name: Str) -> Int? {
+  composed = unicode.nfc(name)
+  particles.find_where(particle => unicode.nfc(particle.name) == composed)
+}
+
+fn read_word(edit scanner: Scanner) -> Text { scanner.eat_chars_while(is_in_word) }
+
+fn is_in_word(c: Char) -> Bool { unicode.is_letter(c) or c is '0'..='9' | '_' | '\'' }
+
+fn is_mark(c: Char) -> Bool {
+  unicode.category(c) is :nonspacing_mark | :spacing_mark | :enclosing_mark
+}
+
+// The code is given too, since the character may be invisible, or look like one that's allowed.
+fn described(c: Char) -> Text {
+  code = "U+{Int(c).hex(4).upper_ascii()}"
+  if unicode.is_printable(c) { "`{c}` ({code})" } else { code }
 }
 
 fn read_positive(edit scanner: Scanner) -> Positive {
