@@ -286,6 +286,60 @@ test "neutrinos may range widely while three families stay small" with scenarios
   with_tool(() => { expect run_command("-", input: problem) == printed(catalog) })
 }
 
+test "scalars that couplings fix don't slow a wide search" with scenarios {
+  problem = """
+    limit 300
+    particle Q multiplicity 6 copies 3 limit 1
+    particle u multiplicity 3 copies 3 limit 1
+    particle d multiplicity 3 copies 3 limit 1
+    particle L multiplicity 2 copies 3 limit 1
+    particle e copies 3 limit 1
+    particle N copies 3
+    scalar H
+    scalar S
+    sum charges: Q + u + d
+    sum charges: Q + L
+    sum charges: 1/36 Q + 4/9 u + 1/9 d + 1/4 L + e
+    sum charges
+    sum squares: 1/6 Q - 2/3 u + 1/3 d - 1/2 L + e
+    sum cubes
+    allow: Q + u + H
+    allow: Q + d - H
+    allow: L + e - H
+    allow: N + N + S
+    forbid: N + N
+    """
+  catalog = """
+    24 assignments with charges from -300 to 300 (Q from -1 to 1, u from -1 to 1, d from -1 to 1, L from -1 to 1, e from -1 to 1):
+    size  Q.1  Q.2  Q.3  u.1  u.2  u.3  d.1  d.2  d.3  L.1  L.2  L.3  e.1  e.2  e.3  N.1  N.2  N.3    H    S
+       2    1    0    0    0    0   -1    0    0   -1   -1   -1   -1    1    1    1    1    1    1    0   -2
+       2    0    0    0    1    1    1   -1   -1   -1    0    0    0   -1   -1   -1    1    1    1   -1   -2
+       2    1    0   -1    1    1    1   -1   -1   -1    1    0   -1   -1   -1   -1    1    1    1    0   -2
+       2    1    0   -1    1    1    1   -1   -1   -1    1    0   -1   -1   -1   -1    1    1    1   -1   -2
+       2    1    0   -1    1    1    1   -1   -1   -1    1    0   -1   -1   -1   -1    1    1    1   -2   -2
+       2    1    1   -1    1   -1   -1    1   -1   -1   -1   -1   -1    1    1    1    1    1    1    0   -2
+       5    1    0    0    0    0   -1    0    0   -1   -1   -1   -1    1    1    1    4    4   -5    0    1
+       5    0    0    0    1    1    1   -1   -1   -1    0    0    0   -1   -1   -1    4    4   -5   -1    1
+       5    1    0   -1    1    1    1   -1   -1   -1    1    0   -1   -1   -1   -1    4    4   -5    0    1
+       5    1    0   -1    1    1    1   -1   -1   -1    1    0   -1   -1   -1   -1    4    4   -5   -1    1
+       5    1    0   -1    1    1    1   -1   -1   -1    1    0   -1   -1   -1   -1    4    4   -5   -2    1
+       5    1    1   -1    1   -1   -1    1   -1   -1   -1   -1   -1    1    1    1    4    4   -5    0    1
+       8    1    0    0    0    0   -1    0    0   -1   -1   -1   -1    1    1    1    4    4   -5    0   -8
+       8    0    0    0    1    1    1   -1   -1   -1    0    0    0   -1   -1   -1    4    4   -5   -1   -8
+       8    1    0   -1    1    1    1   -1   -1   -1    1    0   -1   -1   -1   -1    4    4   -5    0   -8
+       8    1    0   -1    1    1    1   -1   -1   -1    1    0   -1   -1   -1   -1    4    4   -5   -1   -8
+       8    1    0   -1    1    1    1   -1   -1   -1    1    0   -1   -1   -1   -1    4    4   -5   -2   -8
+       8    1    1   -1    1   -1   -1    1   -1   -1   -1   -1   -1    1    1    1    4    4   -5    0   -8
+      10    1    0    0    0    0   -1    0    0   -1   -1   -1   -1    1    1    1    4    4   -5    0   10
+      10    0    0    0    1    1    1   -1   -1   -1    0    0    0   -1   -1   -1    4    4   -5   -1   10
+      10    1    0   -1    1    1    1   -1   -1   -1    1    0   -1   -1   -1   -1    4    4   -5    0   10
+      10    1    0   -1    1    1    1   -1   -1   -1    1    0   -1   -1   -1   -1    4    4   -5   -1   10
+      10    1    0   -1    1    1    1   -1   -1   -1    1    0   -1   -1   -1   -1    4    4   -5   -2   10
+      10    1    1   -1    1   -1   -1    1   -1   -1   -1   -1   -1    1    1    1    4    4   -5    0   10
+    """
+  with_tool(() => { expect run_command("-", input: problem) == printed(catalog) })
+}
+
 test "a particle's limit has to be 1 or more, and given once" with scenarios {
   with_tool(() => {
     expect run_command("-", input: "limit 4\nparticle a limit 0\n")
