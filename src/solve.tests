@@ -1,3 +1,4 @@
+import random
 import ./parse
 import ./problem { Particle }
 import ./samples { coupling_of, fermions, sum_of }
@@ -70,4 +71,34 @@ test "tight limits shorten the search even if they're listed last" {
   expect listed(parse.read_problem(text + "cubes", huge)) == [[1, -1, 0], [2, 0, -1]]
   expect listed(parse.read_problem(text + "charges", huge))
     == [[1, -1, 0], [7, 1, -1], [8, 0, -1], [9, -1, -1]]
+}
+
+// No search that guessed one of these scalars could finish.
+test "scalars that couplings fix aren't guessed, whatever the order of the lines" (seed: u32) {
+  var rng = random.new(seed)
+  var lines: List<Text> = ["particle a copies 2 limit 1", "particle b multiplicity 2 limit 2"]
+  var names: List<Text> = ["a", "b"], couplings = List<Text>()
+
+  // Each scalar is fixed by charges that are, so it's at most twice as large as they may be.
+  for i in 0..=rng.below(4) {
+    own = ["S{i}", "- S{i}", "2 S{i}", "S{i} + S{i}", "3 S{i} - S{i}"][rng.below(5)]
+    others = List.filled_by(rng.below(3), _ => {
+      [" + ", " - ", " + 1/2 "][rng.below(3)] + names[rng.below(names.size)]
+    })
+
+    couplings.push("allow: {own}{others.join("")}")
+    lines.push("scalar S{i}" + ["", " limit 1000000000000"][rng.below(2)])
+    names.push("S{i}")
+  }
+
+  // Other couplings can only leave fewer choices.
+  for _ in 0..rng.below(3) {
+    terms = List.filled_by(1 + rng.below(3), _ => names[rng.below(names.size)])
+    couplings.push("{["allow", "forbid"][rng.below(2)]}: {terms.join(" - ")}")
+  }
+
+  rng.shuffle(edit lines)
+  rng.shuffle(edit couplings)
+  text = (lines + couplings).join("\n") + ["", "\nsum charges", "\nsum cubes"][rng.below(3)]
+  expect listed(parse.read_problem(text, 10.pow(15))) == listed(parse.read_problem(text, 32))
 }
