@@ -151,10 +151,12 @@ that's only a little tighter than those of interchangeable particles can cost mo
 as their order is then less certain: five fermions with limits from 196 to 200 take seven times as
 long as with 200 for all.
 
-Couplings are tested on each assignment as it's found, so those that they drop take no memory. They
-don't shorten the search: a scalar's charge is guessed even if an `allow` fixes it, so list scalars
-last. A coupling's test keeps each distinct total of its terms, which is costly only if it has dozens
-of terms with different weights, for particles with several copies.
+Scalars are searched last, wherever they're listed. If an `allow` fixes a scalar once the charges
+before it are known, the few charges that could meet it are worked out, and none is guessed. Scalars
+are taken in an order that lets one fix the next. Apart from that, couplings don't shorten the search.
+They're tested on each assignment as it's found, so those that they drop take no memory. A coupling's
+test keeps each distinct total of its terms, which is costly only if it has dozens of terms with
+different weights, for particles with several copies.
 
 The time grows as a power of the limit, with one factor for each unknown that has to be guessed. The
 catalog is held in memory until the search ends, so one that outgrows memory gets the run killed with

@@ -52,7 +52,7 @@ pub fn Coupling.accepts(self, particle_at: [Int], charges: [Int]) -> Bool {
 }
 
 // The choices multiply with each leg, but many have the same total. So this keeps just the totals.
-fn can_vanish_in<N: Whole + Key>(legs: [Leg], particle_at: [Int], charges: [Int]) -> Bool {
+fn can_vanish_in<N: Whole>(legs: [Leg], particle_at: [Int], charges: [Int]) -> Bool {
   require particle_at.size == charges.size
   claim if succeeds { result == can_total(legs, particle_at, charges, 0) }
 
@@ -67,12 +67,7 @@ fn can_vanish_in<N: Whole + Key>(legs: [Leg], particle_at: [Int], charges: [Int]
 }
 
 // Adds each of the leg's choices to each of the totals.
-fn with_leg<N: Whole + Key>(
-  totals: Set<N>,
-  leg: Leg,
-  particle_at: [Int],
-  charges: [Int],
-) -> Set<N> {
+fn with_leg<N: Whole>(totals: Set<N>, leg: Leg, particle_at: [Int], charges: [Int]) -> Set<N> {
   require particle_at.size == charges.size
   claim if succeeds {
     every x: Multiple {
@@ -95,7 +90,7 @@ fn with_leg<N: Whole + Key>(
   longer
 }
 
-fn add_shifted<N: Whole + Key>(edit longer: Set<N>, totals: Set<N>, term: N) {
+fn add_shifted<N: Whole>(edit longer: Set<N>, totals: Set<N>, term: N) {
   claim if succeeds {
     every x: Multiple {
       holds(longer, x.value)

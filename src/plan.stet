@@ -1,9 +1,12 @@
 // Plans a search of the lattice that the linear sums leave. Each stage adds a multiple of one basis
 // vector to the charges. Every other condition goes to the last stage that can affect it, where it
 // has just one unknown: an inequality then bounds the multiple, and a sum is a polynomial in it.
+// An `allow` that names a scalar leaves only a few multiples.
 import big { Integer }
+import ./allow { Allow }
 import ./cancel { raised }
 import ./catalog { is_answer }
+import ./coupling { Leg }
 import ./lattice { Vector }
 import ./problem { Power, Problem, Sum }
 import ./span { Multiple, Point, have_width, moved, spans, values }
@@ -17,6 +20,7 @@ pub data Stage<N: Whole> {
   bounds: List<Bound<N>>,
   equations: List<Equation<N>>,
   pairs: List<Pair<N>>,
+  allows: List<Allow<N>>,
 }
 
 // A nonzero entry of the stage's basis vector.
@@ -149,6 +153,7 @@ pub spec fn Route.is_open<N: Whole>(self, stages: [Stage<N>], charges: [Int]) ->
   next = shifted(charges, multiple, stage.moves)
   stage.is_in_bounds(charges, multiple)
     and stage.is_solved(charges, multiple)
+    and allow.are_met(stage.allows, charges, multiple)
     and stage.is_solved(next, 0)
     and stage.is_in_order(next)
     and @rest().is_open(stages[1..], next)
@@ -177,31 +182,6 @@ pub spec fn has_route<N: Whole>(stages: [Stage<N>], start: [Int], end: [Int]) ->
   any route: Route { route.end == end and route.is_open(stages, start) }
 }
 
-// Returns the order in which to settle the positions. It's their own, except that of those in the
-// same sums of squares and cubes, the ones with lower limits go first. So the narrow ranges are
-// guessed and the wide ones are solved for, and each of those sums is solved as early as before.
-pub fn search_order(problem: Problem) -> List<Int> {
-  claim is_permutation(result, range_list(0, problem.width()))
-
-  var order = List.filled_by(problem.width(), i => i)
-  for i in 0..order.size {
-    for j in i + 1..order.size {
-      (a, b) = (order[i], order[j])
-      if (problem.limits[b], b) < (problem.limits[a], a) and share_equations(problem, a, b) {
-        order.swap(i, j)
-      }
-    }
-  }
-
-  order
-}
-
-fn share_equations(problem: Problem, a: Int, b: Int) -> Bool {
-  problem.sums.all(
-    sum => sum.power == :charges or sum.coefficients[a].is_zero() == sum.coefficients[b].is_zero()
-  )
-}
-
 // If the basis is in echelon form in the search's order, each stage is the last to move some
 // charge, and so has a bound on either side.
 pub fn stages<N: Whole>(problem: Problem, basis: [Vector]) -> List<Stage<N>> {
@@ -216,8 +196,14 @@ pub fn stages<N: Whole>(problem: Problem, basis: [Vector]) -> List<Stage<N>> {
     }
   }
 
-  var planned =
-    basis.map(vector => Stage<N> { moves: moves<N>(vector), bounds: [], equations: [], pairs: [] })
+  var planned = basis.map(vector => Stage<N> {
+    moves: moves<N>(vector),
+    bounds: [],
+    equations: [],
+    pairs: [],
+    allows: [],
+  })
+
   for inequality in inequalities(problem) {
     invariant all_fit(planned, problem, basis)
 
@@ -263,6 +249,19 @@ pub fn stages<N: Whole>(problem: Problem, basis: [Vector]) -> List<Stage<N>> {
       prove pair.fits(problem, basis, last)
       planned[last].pairs.push(pair)
     }
+  }
+
+  // Solving an `allow` costs as much as many steps. That's cheap for scalars, which come last.
+  for each in problem.couplings {
+    invariant all_fit(planned, problem, basis)
+
+    names_scalar = each.legs.any(leg => problem.particles[leg.particle].is_scalar)
+    if each.rule != :allow or not names_scalar { continue }
+    last = basis.find_last_where(vector => moves_legs(vector, each.legs, problem.particle_at))
+      else continue
+    steps = basis[last].map(step => N.narrowed(step))
+    along = Allow { legs: each.legs, particle_at: problem.particle_at, steps }
+    planned[last].allows.push(along)
   }
 
   proof routes_from_origin(planned, problem, basis)
@@ -322,6 +321,14 @@ fn affects(vector: Vector, sum: Sum) -> Bool {
   claim result == not leaves_alone(values(vector), sum)
 
   any i, step in vector { not step.is_zero() and not sum.coefficients[i].is_zero() }
+}
+
+fn moves_legs(vector: Vector, legs: [Leg], particle_at: [Int]) -> Bool {
+  proved require vector.size == particle_at.size
+
+  any i, step in vector {
+    not step.is_zero() and legs.any(leg => leg.particle == particle_at[i])
+  }
 }
 
 fn moves<N: Whole>(vector: Vector) -> List<Move<N>> {

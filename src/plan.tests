@@ -32,15 +32,3 @@ test "charges with different limits are compared as soon as both are settled" {
   pair = Pair { first: 0, first_limit: 4, second: 1, second_limit: 5 }
   expect planned.map(stage => stage.pairs) == [[], [pair], [Pair { ..pair, second: 2 }], []]
 }
-
-test "lower limits go first, but only among charges in the same sums" {
-  text = """
-    particle a copies 2
-    scalar S
-    particle b multiplicity 2 copies 2 limit 1
-    scalar T limit 2
-    sum cubes
-    """
-  expect search_order(parse.read_problem(text, 9)) == [3, 4, 5, 0, 1, 2]
-  expect search_order(parse.read_problem(text, 1)) == [0, 1, 2, 3, 4, 5]
-}

@@ -1,6 +1,7 @@
 // Searches the freedom that the linear sums leave, depth first, by the stages of a plan.
 import big { Integer }
 import parallel
+import ./allow
 import ./catalog { is_answer }
 import ./cubic { Cubic }
 import ./lattice { Vector }
@@ -160,7 +161,7 @@ fn Walk.search_range(
   }
 
   var walk = copy self
-  walk.try_multiples(problem, stages, low, high)
+  walk.try_allowed(problem, stages, low, high)
   walk.found
 }
 
@@ -177,7 +178,26 @@ fn Walk.descend(edit self, problem: Problem, stages: [Stage<N>]) {
   proof first_steps(problem, stages, start)
   if stages.is_empty() { return @record(problem) }
   (low, high) = @multiples(stages)
-  if not high.is_below(low) { @try_multiples(problem, stages, low, high) }
+  if not high.is_below(low) { @try_allowed(problem, stages, low, high) }
+}
+
+// Tries the next stage's multiples from `low` to `high`, but only those that its allows leave.
+// Few stages have any, and the others would be slowed by a call.
+inline fn Walk.try_allowed(edit self, problem: Problem, stages: [Stage<N>], low: N, high: N) {
+  spec start = worths(old @charges)
+  claim if succeeds { @has_returned(old self) }
+  claim if succeeds {
+    covers_range(@found, problem, stages, start, low.worth(), high.worth())
+  }
+
+  proof first_steps(problem, stages, start)
+  if stages[0].allows.is_empty() { return @try_multiples(problem, stages, low, high) }
+  allowed = allow.solutions(stages[0].allows, @charges)
+    else return @try_multiples(problem, stages, low, high)
+  for multiple in allowed {
+    if multiple.is_below(low) or high.is_below(multiple) { continue }
+    @try_multiples(problem, stages, multiple, multiple)
+  }
 }
 
 // Descends from each of the next stage's multiples from `low` to `high` that meets its conditions.

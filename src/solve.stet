@@ -2,7 +2,7 @@
 import ./cancel
 import ./catalog { Entry }
 import ./lattice { Vector }
-import ./plan
+import ./order
 import ./problem { Problem }
 import ./search
 import ./span { Point }
@@ -32,7 +32,7 @@ pub fn solve(problem: Problem) -> Outcome {
   claim if result is :searched(entries) { catalog.is_complete(problem, entries) }
 
   rows = problem.sums.filter(sum => sum.power == :charges).map(sum => sum.coefficients)
-  basis = lattice.kernel_in_order(rows, plan.search_order(problem))
+  basis = lattice.kernel_in_order(rows, order.search_order(problem))
   proof empty_if_forced(problem, rows, basis)
   if basis.is_empty() { return :ruled_out }
 

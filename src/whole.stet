@@ -5,7 +5,7 @@ import big { Integer }
 // A result doesn't fit in the type that it was computed in.
 pub data Overflow {}
 
-pub trait Whole: Owned + Copy {
+pub trait Whole: Owned + Copy + Key {
   spec worth(self) -> Int
 
   exactly(number: Int) -> Self uses nothing

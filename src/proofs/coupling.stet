@@ -3,7 +3,7 @@
 part of coupling
 
 // The set has just the totals that the legs can reach.
-spec fn are_totals_of<N: Whole + Key>(
+spec fn are_totals_of<N: Whole>(
   totals: Set<N>,
   legs: [Leg],
   particle_at: [Int],
@@ -14,12 +14,12 @@ spec fn are_totals_of<N: Whole + Key>(
   }
 }
 
-spec fn holds<N: Whole + Key>(totals: Set<N>, number: Int) -> Bool {
+spec fn holds<N: Whole>(totals: Set<N>, number: Int) -> Bool {
   any total in totals { total.worth() == number }
 }
 
 // The number is one of the totals, plus the leg's term for one of the first `count` charges.
-spec fn is_one_leg_on<N: Whole + Key>(
+spec fn is_one_leg_on<N: Whole>(
   number: Int,
   totals: Set<N>,
   leg: Leg,

@@ -1,0 +1,28 @@
+import ./parse
+
+test "lower limits go first, but only among charges in the same sums" {
+  text = """
+    particle a copies 2
+    scalar S
+    particle b multiplicity 2 copies 2 limit 1
+    scalar T limit 2
+    sum cubes
+    """
+  expect search_order(parse.read_problem(text, 9)) == [3, 4, 0, 1, 5, 2]
+  expect search_order(parse.read_problem(text, 1)) == [0, 1, 3, 4, 2, 5]
+}
+
+fn names_in_order(text: Str) -> Text {
+  problem = parse.read_problem(text, 9)
+  search_order(problem).map(i => problem.names[i]).join(" ")
+}
+
+test "a scalar comes after those that fix it, and free ones come last" {
+  text = "scalar F\nscalar T\nscalar S\nparticle a\nallow: T + S\nallow: F - F\nallow: S + a"
+  expect names_in_order(text) == "a S T F"
+}
+
+test "if a scalar has to be guessed, it's the one with the lowest limit" {
+  text = "scalar S\nscalar T\nscalar U limit 1\nallow: S + T\nallow: T + U"
+  expect names_in_order(text) == "U T S"
+}
