@@ -3,6 +3,8 @@ import ./coupling { Leg, can_total }
 import ./span { Multiple, moved }
 import ./whole { Whole, worths }
 
+part proofs/allow
+
 // An `allow` along a line, where the charges move by some multiple of `steps`.
 pub data Allow<N: Whole> { legs: List<Leg>, particle_at: List<Int>, steps: List<N> }
   where steps.size == particle_at.size
@@ -51,17 +53,6 @@ data Total<N: Whole> { start: N, slope: N }
 
 spec fn Total.after(self, multiple: Int) -> Int { @start.worth() + @slope.worth() * multiple }
 
-// After any multiple, whatever the legs can add up to is one of the totals.
-spec fn Allow.is_covered(self, legs: [Leg], charges: [Int], totals: Set<Total<N>>) -> Bool {
-  every x: Multiple {
-    every sum: Multiple {
-      if can_total(legs, @particle_at, moved(charges, x.value, worths(@steps)), sum.value) {
-        any total in totals { total.after(x.value) == sum.value }
-      }
-    }
-  }
-}
-
 // As in a coupling's test, choices that have the same total are kept only once.
 fn Allow.totals(self, charges: [N]) -> Set<Total<N>> {
   require charges.size == @steps.size
@@ -71,7 +62,9 @@ fn Allow.totals(self, charges: [N]) -> Set<Total<N>> {
   for done, leg in @legs {
     invariant @is_covered(@legs[..done], worths(charges), totals)
 
+    spec shorter = totals
     totals = @with_leg(totals, leg, charges)
+    proof one_more_leg(self, done, worths(charges), shorter, totals)
   }
 
   totals
@@ -80,18 +73,42 @@ fn Allow.totals(self, charges: [N]) -> Set<Total<N>> {
 // Adds each of the leg's choices to each of the totals.
 fn Allow.with_leg(self, totals: Set<Total<N>>, leg: Leg, charges: [N]) -> Set<Total<N>> {
   require charges.size == @steps.size
+  claim if succeeds {
+    @has_choices(result, totals, leg, worths(charges), charges.size)
+  }
 
   weight = N.narrowed(leg.weight)
   var longer = Set<Total<N>>()
   for i, particle in @particle_at {
+    invariant @has_choices(longer, totals, leg, worths(charges), i)
+
     if particle != leg.particle { continue }
-    (start, slope) = (weight.times(charges[i]), weight.times(@steps[i]))
-    for total in totals {
-      longer.add(Total { start: total.start.plus(start), slope: total.slope.plus(slope) })
-    }
+    term = Total { start: weight.times(charges[i]), slope: weight.times(@steps[i]) }
+    add_shifted(edit longer, totals, term)
   }
 
   longer
+}
+
+fn add_shifted<N: Whole>(edit longer: Set<Total<N>>, totals: Set<Total<N>>, term: Total<N>) {
+  claim every total in old longer { longer.has(total) }
+  claim if succeeds {
+    has_shifted(longer, totals, term.start.worth(), term.slope.worth())
+  }
+
+  for total in totals {
+    invariant every kept in old longer { longer.has(kept) }
+    invariant every done in totals {
+      _rest.has(done)
+        or holds(
+          longer,
+          done.start.worth() + term.start.worth(),
+          done.slope.worth() + term.slope.worth(),
+        )
+    }
+
+    longer.add(Total { start: total.start.plus(term.start), slope: total.slope.plus(term.slope) })
+  }
 }
 
 // Returns the multiples that make some total zero, or none if one is zero whatever the multiple.
@@ -104,6 +121,14 @@ fn roots<N: Whole>(totals: Set<Total<N>>) -> List<N>? {
 
   var found = Set<N>()
   for total in totals {
+    invariant every done in totals {
+      every x: Multiple {
+        if not _rest.has(done) and done.after(x.value) == 0 {
+          any root in found { root.worth() == x.value }
+        }
+      }
+    }
+
     if total.slope.signum() == 0 {
       if total.start.signum() == 0 { return none }
     } else if total.root() is some(root) {

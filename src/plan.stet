@@ -251,7 +251,16 @@ pub fn stages<N: Whole>(problem: Problem, basis: [Vector]) -> List<Stage<N>> {
     }
   }
 
-  // Solving an `allow` costs as much as many steps. That's cheap for scalars, which come last.
+  add_allows(edit planned, problem, basis)
+  proof routes_from_origin(planned, problem, basis)
+  planned
+}
+
+// Solving an `allow` costs as much as many steps, so it's done only for scalars, which come last.
+fn add_allows<N: Whole>(edit planned: List<Stage<N>>, problem: Problem, basis: [Vector]) {
+  proved require have_width(basis, problem.width()), all_fit(planned, problem, basis)
+  claim if succeeds { all_fit(planned, problem, basis) }
+
   for each in problem.couplings {
     invariant all_fit(planned, problem, basis)
 
@@ -261,11 +270,13 @@ pub fn stages<N: Whole>(problem: Problem, basis: [Vector]) -> List<Stage<N>> {
       else continue
     steps = basis[last].map(step => N.narrowed(step))
     along = Allow { legs: each.legs, particle_at: problem.particle_at, steps }
+    prove every later in last + 1..basis.size {
+      coupling.leaves_alone(values(basis[later]), each.legs, problem.particle_at)
+    }
+
+    prove is_fitting(along, problem, basis, last)
     planned[last].allows.push(along)
   }
-
-  proof routes_from_origin(planned, problem, basis)
-  planned
 }
 
 // These hold for every assignment that's within the limits and in standard form. They also hold
@@ -325,6 +336,7 @@ fn affects(vector: Vector, sum: Sum) -> Bool {
 
 fn moves_legs(vector: Vector, legs: [Leg], particle_at: [Int]) -> Bool {
   proved require vector.size == particle_at.size
+  claim result == not coupling.leaves_alone(values(vector), legs, particle_at)
 
   any i, step in vector {
     not step.is_zero() and legs.any(leg => leg.particle == particle_at[i])

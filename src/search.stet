@@ -194,7 +194,14 @@ inline fn Walk.try_allowed(edit self, problem: Problem, stages: [Stage<N>], low:
   if stages[0].allows.is_empty() { return @try_multiples(problem, stages, low, high) }
   allowed = allow.solutions(stages[0].allows, @charges)
     else return @try_multiples(problem, stages, low, high)
-  for multiple in allowed {
+  for done, multiple in allowed {
+    invariant @has_returned(old self)
+    invariant every tried in allowed[..done] {
+      if low.worth() <= tried.worth() <= high.worth() {
+        covers_range(@found, problem, stages, start, tried.worth(), tried.worth())
+      }
+    }
+
     if multiple.is_below(low) or high.is_below(multiple) { continue }
     @try_multiples(problem, stages, multiple, multiple)
   }

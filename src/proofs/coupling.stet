@@ -34,6 +34,13 @@ spec fn is_one_leg_on<N: Whole>(
   }
 }
 
+// Moving in this direction changes no charge that a leg could choose.
+pub spec fn leaves_alone(direction: [Int], legs: [Leg], particle_at: [Int]) -> Bool {
+  every leg in legs {
+    every i, step in direction { step == 0 or particle_at.get(i) != leg.particle }
+  }
+}
+
 // p times any copy's charge in `a` is q times some copy's charge in `b`.
 pub spec fn has_counterparts(
   particle: Int,

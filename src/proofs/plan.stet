@@ -45,6 +45,7 @@ spec fn all_fit<N: Whole>(planned: [Stage<N>], problem: Problem, basis: [Vector]
       and every bound in stage.bounds { bound.fits(problem, basis, k) }
       and every each in stage.equations { each.fits(problem, basis, k) }
       and every pair in stage.pairs { pair.fits(problem, basis, k) }
+      and every each in stage.allows { is_fitting(each, problem, basis, k) }
   }
 }
 
@@ -88,6 +89,20 @@ spec fn Pair.fits(self, problem: Problem, basis: [Vector], k: Int) -> Bool {
     and @second_limit.worth() == problem.limits[@second]
     and every vector in basis[k + 1..] {
       charge_at(values(vector), @first) == 0 and charge_at(values(vector), @second) == 0
+    }
+}
+
+// The allow is one of the problem's along vector k, and no later vector moves its legs.
+spec fn is_fitting<N: Whole>(along: Allow<N>, problem: Problem, basis: [Vector], k: Int) -> Bool {
+  opaque
+
+  require 0 <= k < basis.size
+
+  along.particle_at == problem.particle_at
+    and worths(along.steps) == values(basis[k])
+    and any each in problem.couplings { each.rule == :allow and each.legs == along.legs }
+    and every vector in basis[k + 1..] {
+      coupling.leaves_alone(values(vector), along.legs, along.particle_at)
     }
 }
 
@@ -153,6 +168,7 @@ proof fn route_from<N: Whole>(
       route_from(planned, problem, basis, k + 1, next, answer)
       passes_stage(planned, problem, basis, k, start, x, answer)
       pairs_are_settled(planned, problem, basis, k, next, answer)
+      allows_are_settled(planned, problem, basis, k, start, x.value, answer)
       one_stage_longer(planned[k..], start, x.value, answer.entries)
     }
   }
@@ -161,6 +177,7 @@ proof fn route_from<N: Whole>(
 proof fn one_stage_longer<N: Whole>(planned: [Stage<N>], start: [Int], multiple: Int, end: [Int]) {
   require planned.size > 0
   require planned[0].is_in_bounds(start, multiple), planned[0].is_solved(start, multiple)
+  require allow.are_met(planned[0].allows, start, multiple)
   require planned[0].is_solved(shifted(start, multiple, planned[0].moves), 0)
   require planned[0].is_in_order(shifted(start, multiple, planned[0].moves))
   require has_route(planned[1..], shifted(start, multiple, planned[0].moves), end)
@@ -235,6 +252,45 @@ proof fn pairs_are_settled<N: Whole>(
     prove pair.fits(problem, basis, k)
     span.entry_of_spanned(basis[k + 1..], moved(answer.entries, -1, next), pair.first)
   }
+}
+
+proof fn allows_are_settled<N: Whole>(
+  planned: [Stage<N>],
+  problem: Problem,
+  basis: [Vector],
+  k: Int,
+  start: [Int],
+  multiple: Int,
+  answer: Point,
+) {
+  require all_fit(planned, problem, basis), have_width(basis, problem.width()), 0 <= k < basis.size
+  require is_answer(problem, answer.entries), start.size == problem.width()
+  require spans(basis[k + 1..], moved(answer.entries, -1, moved(start, multiple, values(basis[k]))))
+  claim allow.are_met(planned[k].allows, start, multiple)
+
+  next = moved(start, multiple, values(basis[k]))
+  prove every each in planned[k].allows { each.is_met(start, multiple) } by {
+    prove is_fitting(each, problem, basis, k)
+    prove coupling.can_total(each.legs, problem.particle_at, answer.entries, 0)
+    already_met(each.legs, problem.particle_at, basis[k + 1..], next, answer.entries)
+  }
+}
+
+proof fn already_met(legs: [Leg], particle_at: [Int], vectors: [Vector], start: [Int], end: [Int]) {
+  require have_width(vectors, end.size), start.size == end.size, particle_at.size == end.size
+  require spans(vectors, moved(end, -1, start)), coupling.can_total(legs, particle_at, end, 0)
+  require every vector in vectors { coupling.leaves_alone(values(vector), legs, particle_at) }
+  claim coupling.can_total(legs, particle_at, start, 0)
+
+  prove every leg in legs {
+    every i in 0..end.size {
+      if particle_at[i] == leg.particle { start[i] == end[i] }
+    }
+  } by {
+    span.entry_of_spanned(vectors, moved(end, -1, start), i)
+  }
+
+  coupling.total_carries_over(legs, particle_at, end, 1, 0, start, 1, 0)
 }
 
 proof fn already_zero(sum: Sum, vectors: [Vector], start: [Int], end: [Int]) {
