@@ -286,6 +286,38 @@ test "neutrinos may range widely while three families stay small" with scenarios
   with_tool(() => { expect run_command("-", input: problem) == printed(catalog) })
 }
 
+test "wide neutrinos are as quick when they're listed first" with scenarios {
+  problem = """
+    limit 1000
+    particle N copies 3
+    particle Q multiplicity 6 copies 3 limit 1
+    particle u multiplicity 3 copies 3 limit 1
+    particle d multiplicity 3 copies 3 limit 1
+    particle L multiplicity 2 copies 3 limit 1
+    particle e copies 3 limit 1
+    sum charges: Q + u + d
+    sum charges: Q + L
+    sum charges: 1/36 Q + 4/9 u + 1/9 d + 1/4 L + e
+    sum charges
+    sum squares: 1/6 Q - 2/3 u + 1/3 d - 1/2 L + e
+    sum cubes
+    forbid: N + N
+    """
+  catalog = """
+    8 assignments with charges from -1000 to 1000 (Q from -1 to 1, u from -1 to 1, d from -1 to 1, L from -1 to 1, e from -1 to 1):
+    size  N.1  N.2  N.3  Q.1  Q.2  Q.3  u.1  u.2  u.3  d.1  d.2  d.3  L.1  L.2  L.3  e.1  e.2  e.3
+       1    1    1    1    0    0    0    1    1    1   -1   -1   -1    0    0    0   -1   -1   -1
+       1    1    1    1    1    0    0    0    0   -1    0    0   -1   -1   -1   -1    1    1    1
+       1    1    1    1    1    0   -1    1    1    1   -1   -1   -1    1    0   -1   -1   -1   -1
+       1    1    1    1    1    1   -1    1   -1   -1    1   -1   -1   -1   -1   -1    1    1    1
+       5    5   -4   -4    0    0   -1    1    0    0    1    0    0    1    1    1   -1   -1   -1
+       5    5   -4   -4    0    0    0   -1   -1   -1    1    1    1    0    0    0    1    1    1
+       5    5   -4   -4    1    0   -1   -1   -1   -1    1    1    1    1    0   -1    1    1    1
+       5    5   -4   -4    1   -1   -1    1    1   -1    1    1   -1    1    1    1   -1   -1   -1
+    """
+  with_tool(() => { expect run_command("-", input: problem) == printed(catalog) })
+}
+
 test "scalars that couplings fix don't slow a wide search" with scenarios {
   problem = """
     limit 300
