@@ -1,0 +1,106 @@
+// These tests count a search's steps, which unlike its time are the same on every run.
+import random { Rng }
+import ./lattice
+import ./order
+import ./parse
+
+// Counts the multiples that the search would try, but stops once there are more than `most`.
+fn Walk.count_steps(edit self, stages: [Stage<N>], most: Int) -> Int {
+  stage = stages.first() else return 0
+  (low, high) = @multiples(stages)
+  polynomial = @polynomial_to_solve(stage)
+  var next = copy low, steps = 0
+  while steps <= most and polynomial.first_root(next, high) is some(multiple) {
+    steps += 1
+    @shift(stage, multiple)
+    if @is_in_order(stage) and @meets_equations(stage) {
+      steps += @count_steps(stages[1..], most - steps)
+    }
+
+    @shift(stage, N.exactly(0).minus(multiple))
+    next = multiple.plus(N.exactly(1))
+  }
+
+  steps
+}
+
+fn steps_along(problem: Problem, basis: [Vector], most: Int) -> Int {
+  var walk = Walk<i128> { charges: List.filled(problem.width(), i128(0)), found: [] }
+  walk.count_steps(plan.stages<i128>(problem, basis), most)
+}
+
+fn linear_rows(problem: Problem) -> List<Vector> {
+  problem.sums.filter(sum => sum.power == :charges).map(sum => sum.coefficients)
+}
+
+// The steps that the program takes, in the order that it chooses.
+fn steps_taken(text: Str, limit: Int, most: Int) -> Int {
+  problem = parse.read_problem(text, limit)
+  basis = lattice.kernel_in_order(linear_rows(problem), order.search_order(problem))
+  steps_along(problem, basis, most)
+}
+
+// The steps that it would take if it settled the charges just as they're listed.
+fn steps_as_listed(text: Str, limit: Int, most: Int) -> Int {
+  problem = parse.read_problem(text, limit)
+  steps_along(problem, lattice.kernel(linear_rows(problem), problem.width()), most)
+}
+
+// Their multiplicities differ, so none is interchangeable with another.
+fn drawn_particles(edit rng: Rng, count: Int) -> List<Text> {
+  var multiplicities: List<Int> = [1, 2, 3, 4, 6, 9]
+  rng.shuffle(edit multiplicities)
+  var copies: List<Int> = [3, 1, 2, 1, 1, 2]
+  copies.truncate(count)
+  rng.shuffle(edit copies)
+  List.filled_by(count, i => "particle p{i} multiplicity {multiplicities[i]} copies {copies[i]}")
+}
+
+// Like anomalies, these have sums over all the particles, and sums that leave some out.
+fn drawn_sums(edit rng: Rng, count: Int) -> List<Text> {
+  var sums: List<Text> = ["sum charges", "sum cubes"]
+  for power in ["squares", "charges", "charges"][..1 + rng.below(3)] {
+    names = rng.sample(List.filled_by(count, i => "p{i}"), 2 + rng.below(count - 2))
+    terms = names[1..].map(name => ["- ", "- 2 ", "+ ", "- 3 "][rng.below(4)] + name)
+    sums.push("sum {power}: {names[0]} {terms.join(" ")}")
+  }
+
+  sums
+}
+
+// The first of some limits, each about a quarter above the last, at which the search isn't short.
+fn busy_limit(text: Str) -> Int {
+  var limit = 2
+  while limit < 300 and steps_as_listed(text, limit, 10_000) <= 10_000 { limit += 1 + limit / 4 }
+  limit
+}
+
+test "a particle's limit never adds much to a search" (seed: u32) {
+  set_time_limit(120s)
+  var rng = random.new(seed)
+  count = 4 + rng.below(3)
+  lines = drawn_particles(edit rng, count) + drawn_sums(edit rng, count)
+  limit = busy_limit(lines.join("\n"))
+  most = 2 * steps_taken(lines.join("\n"), limit, Int.max_value()) + 1000
+
+  for i in 0..count {
+    var limited = copy lines
+    limited[i] += " limit {[1, 1 + limit / 4, limit / 2, limit - 1][rng.below(4)]}"
+    expect steps_taken(limited.join("\n"), limit, most) <= most
+  }
+}
+
+test "a search with tight limits is about as short wherever the wide particle is" (seed: u32) {
+  set_time_limit(120s)
+  var rng = random.new(seed)
+  count = 3 + rng.below(3)
+  var particles = drawn_particles(edit rng, count)
+  for edit line in particles[..count - 1] { line += " limit {1 + rng.below(2)}" }
+  sums = drawn_sums(edit rng, count)
+  limit = busy_limit((particles + sums).join("\n"))
+  most = 4 * steps_as_listed((particles + sums).join("\n"), limit, Int.max_value()) + 1000
+
+  wide = particles.remove(count - 1)
+  particles.insert(rng.below(count), wide)
+  expect steps_taken((particles + sums).join("\n"), limit, most) <= most
+}
