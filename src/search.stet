@@ -1,6 +1,7 @@
 // Searches the freedom that the linear sums leave, depth first, by the stages of a plan.
 import big { Integer }
 import parallel
+import random { Rng }
 import ./allow
 import ./catalog { is_answer }
 import ./cubic { Cubic }
@@ -11,7 +12,7 @@ import ./span { Multiple, Point }
 import ./standard
 import ./whole { Overflow, Whole, worths }
 
-part proofs/search
+part estimate, proofs/search
 
 pub spec fn lists(found: [List<Int>], charges: [Int]) -> Bool {
   any each in found { each == charges }

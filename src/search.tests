@@ -104,3 +104,30 @@ test "a search with tight limits is about as short wherever the wide particle is
   particles.insert(rng.below(count), wide)
   expect steps_taken((particles + sums).join("\n"), limit, most) <= most
 }
+
+fn estimated(text: Str, limit: Int) -> F64 {
+  problem = parse.read_problem(text, limit)
+  basis = lattice.kernel(linear_rows(problem), problem.width())
+  estimate(problem, basis, F64.infinity()).duration * typical_cores
+}
+
+fn is_near(estimate: F64, steps: F64) -> Bool { 0.8 * steps < estimate < 1.25 * steps }
+
+test "an estimate allows for the order of copies, and for charges that have to divide" {
+  text = "particle a copies 3\n" + each("", "particle b multiplicity 5\nsum charges")
+  expect is_near(estimated(text, 100), F64(steps_as_listed(text, 100, Int.max_value())))
+}
+
+test "an estimate doesn't miss a long search that only zeros lead to" {
+  text = "particle a\nparticle b\nparticle c copies 3\nsum squares: a - 2 b"
+  expect is_near(estimated(text, 10_000), 20_000.0.powi(3) / 6.0)
+}
+
+test "an estimate leaves out the scalars" {
+  expect estimated("particle a copies 2\nscalar S", 99) == estimated("particle a copies 2", 99)
+  expect estimated("particle a\nscalar S copies 2\nsum charges", 99) == 0.0
+}
+
+test "a search too long to run can still be estimated" {
+  expect estimated("particle a copies {each(3, 30)}\nsum cubes", Int.max_value()) > 1.0e30
+}
