@@ -8,13 +8,14 @@ test "lower limits go first, but only among charges in the same sums" {
     scalar T limit 2
     sum cubes
     """
-  expect search_order(parse.read_problem(text, 9)) == [3, 4, 0, 1, 5, 2]
-  expect search_order(parse.read_problem(text, 1)) == [0, 1, 3, 4, 2, 5]
+  (limit, expected) = each((9, [3, 4, 0, 1, 5, 2]), (1, [0, 1, 3, 4, 2, 5]))
+  problem = parse.read_problem(text, limit)
+  expect tight_first_in_sums(problem, listed_order(problem)) == expected
 }
 
 fn names_in_order(text: Str) -> Text {
   problem = parse.read_problem(text, 9)
-  search_order(problem).map(i => problem.names[i]).join(" ")
+  listed_order(problem).map(i => problem.names[i]).join(" ")
 }
 
 test "a scalar comes after those that fix it, and free ones come last" {

@@ -36,8 +36,7 @@ fn linear_rows(problem: Problem) -> List<Vector> {
 // The steps that the program takes, in the order that it chooses.
 fn steps_taken(text: Str, limit: Int, most: Int) -> Int {
   problem = parse.read_problem(text, limit)
-  basis = lattice.kernel_in_order(linear_rows(problem), order.search_order(problem))
-  steps_along(problem, basis, most)
+  steps_along(problem, order.basis_for(problem, linear_rows(problem)), most)
 }
 
 // The steps that it would take if it settled the charges just as they're listed.
