@@ -1,5 +1,5 @@
-// Estimates how long a search would take, by Knuth's method. A probe follows one random path down
-// the stages, and supposes that each choice that it passes over would have cost as much as its own.
+// Estimates how long a search would take, from a sample of the walks that reach each stage. Those
+// that get through a stage stand for all that would, and the next sample is drawn from them.
 part of search
 
 // Both are in steps, each of which tries one multiple on one core.
@@ -8,19 +8,20 @@ pub data Estimate {
   effort: F64,    // how long it took to find that out
 }
 
-// Finding a polynomial's roots takes about this many steps.
+// Finding a polynomial's roots takes about this many steps, and so does drawing a walk.
 const steps_to_solve = 3.0
 
 // The order shouldn't depend on the machine, so it's chosen for one with this many cores.
 const typical_cores = 4.0
 
-// A longer search is worth more probes, and needs them, as its costly paths may be rare.
-const min_probes = 128
-const max_probes = 50_000
-const steps_per_probe = 2000.0
+// A longer search is worth a larger sample, and needs one, as its costly walks may be rare. So the
+// sample grows until it takes this share of the search's time.
+const share_for_sample = 0.005
+const min_sample = 128
+const max_sample = 32_768
 
 // The basis has to settle the scalars last. A search that's longer than `rival` is of no interest,
-// so it gets no more probes than one of that length.
+// so it only gets a small sample.
 pub fn estimate(problem: Problem, basis: [Vector], rival: F64) -> Estimate {
   proved require span.have_width(basis, problem.width())
 
@@ -42,53 +43,72 @@ fn estimate_in<N: Whole>(problem: Problem, basis: [Vector], rival: F64, slowness
 
   stages = plan.stages<N>(problem, basis)
   origin = Walk<N> { charges: List.filled(problem.width(), N.exactly(0)), found: [] }
-  (low, high) = origin.multiples(stages)
-  pace = slowness / min(F64(range_size(low, high)), typical_cores)
-
-  var rng = random.new(0), probes = 0, total = 0.0, duration = 0.0
-  while probes < min_probes
-      or (probes < max_probes and F64(probes) * steps_per_probe < min(duration, rival)) {
-    total += origin.probe(stages, depth, edit rng)
-
-    // Zeros cancel every sum, so paths that start with them may be rare and yet cost the most.
-    if depth > 1 {
-      zeros = rng.between(1, depth - 1)
-      total += F64(depth - 1) * origin.probe(stages[zeros..], depth - zeros, edit rng)
+  cores = min(F64(origin.choices(stages).count()), typical_cores)
+  var size = min_sample, effort = 0.0
+  loop {
+    duration = origin.sampled_steps(stages, depth, size) * slowness / cores
+    effort += F64(size) * F64(depth) * steps_to_solve * slowness
+    if duration > rival or effort > duration * share_for_sample or size >= max_sample {
+      return Estimate { duration, effort }
     }
 
-    probes += 1
-    duration = total / F64(probes) * pace
+    size *= 4
   }
-
-  Estimate { duration, effort: F64(probes) * F64(depth) * steps_to_solve * slowness }
 }
 
-// On average, this returns the steps in the next `depth` stages, leaving out what follows if the
-// first multiple is zero.
-fn Walk.probe(self, stages: [Stage<N>], depth: Int, edit rng: Rng) -> F64 {
-  var walk = copy self, paths = 1.0, steps = 0.0
+// On average, this returns the steps in the first `depth` stages. Zeros cancel every sum, so walks
+// that start with them may be rare and yet cost the most. That's why the origin is in every sample.
+fn Walk.sampled_steps(self, stages: [Stage<N>], depth: Int, size: Int) -> F64 {
+  var rng = random.new(0), sample = List<Sampled<N>>(), steps = 0.0
   for done, stage in stages[..depth] {
-    (low, high) = walk.multiples(stages[done..])
-    if high.is_below(low) { break }
+    sample.push(Sampled { walk: self, weight: 1.0 })
+    choices = sample.map(each => each.walk.choices(stages[done..]))
+    var total = 0.0
+    for i, each in sample {
+      total += each.weight * F64(choices[i].count())
+      if not stage.equations.is_empty() and choices[i] is not :blocked {
+        steps += each.weight * steps_to_solve
+      }
+    }
 
-    if not stage.equations.is_empty() { steps += paths * steps_to_solve }
-    (multiple, choices) =
-      drawn_root(walk.polynomial_to_solve(stage), low, high, edit rng) else break
-    paths *= choices
-    steps += paths
-    walk.shift(stage, multiple)
-    if done == 0 and multiple.signum() == 0 { break }
-    if not (walk.is_in_order(stage) and walk.meets_equations(stage)) { break }
+    steps += total
+
+    // Each walk is drawn from in proportion to the number that it leads to.
+    weight = total / F64(size)
+    var next = List<Sampled<N>>(), owed = rng.float()
+    for i, each in sample {
+      owed += each.weight * F64(choices[i].count()) / weight
+      while owed >= 1.0 {
+        owed -= 1.0
+        var walk = copy each.walk
+        walk.shift(stage, choices[i].draw(edit rng) else break)
+        is_origin = walk.charges.all(charge => charge.signum() == 0)
+        if not is_origin and walk.is_in_order(stage) and walk.meets_equations(stage) {
+          next.push(Sampled { walk, weight })
+        }
+      }
+    }
+
+    sample = next
   }
 
   steps
 }
 
-// Returns one of the roots from `low` to `high`, and how many there are.
-fn drawn_root<N: Whole>(polynomial: Cubic<N>, low: N, high: N, edit rng: Rng) -> (N, F64)? {
+// A walk that stands for `weight` of them.
+type Sampled<N: Whole> { walk: Walk<N>, weight: F64 }
+
+// The multiples that a stage would try.
+type Choices<N: Whole> = blocked | range(low: N, count: Int) | roots(List<N>)
+
+fn Walk.choices(self, stages: [Stage<N>]) -> Choices<N> {
+  (low, high) = @multiples(stages)
+  if high.is_below(low) { return :blocked }
+
+  polynomial = @polynomial_to_solve(stages[0])
   if polynomial.is_zero() {
-    count = range_size(low, high)
-    return (low.plus(N.exactly(rng.below(count))), F64(count))
+    // A range can be longer than an Int can say, but no search could get that far through it.
+    return :range(low, high.minus(low).plus(N.exactly(1)).as_int() else Int.max_value())
   }
 
   var roots = List<N>(), next = copy low
@@ -97,10 +117,21 @@ fn drawn_root<N: Whole>(polynomial: Cubic<N>, low: N, high: N, edit rng: Rng) ->
     roots.push(root)
   }
 
-  (try rng.choice(roots), F64(roots.size))
+  :roots(roots)
 }
 
-// A range can be longer than an Int can say, but then no search could get that far through it.
-fn range_size<N: Whole>(low: N, high: N) -> Int {
-  high.minus(low).plus(N.exactly(1)).as_int() else Int.max_value()
+fn Choices.count(self) -> Int {
+  match self {
+    :blocked => 0
+    :range(_, count) => count
+    :roots(roots) => roots.size
+  }
+}
+
+fn Choices.draw(self, edit rng: Rng) -> N? {
+  match self {
+    :blocked => none
+    :range(low, count) => low.plus(N.exactly(rng.below(count)))
+    :roots(roots) => rng.choice(roots)
+  }
 }
