@@ -5,133 +5,132 @@ part of search
 // Both are in steps, each of which tries one multiple on one core.
 pub data Estimate {
   duration: F64,  // how long the search would take, leaving out the scalars
-  effort: F64,    // how long it took to find that out
+  effort: F64,    // how long the sampling took
 }
 
-// Finding a polynomial's roots takes about this many steps, and so does drawing a walk.
+// About how many steps it takes to find a polynomial's roots, and to draw a walk for a sample.
 const steps_to_solve = 3.0
+const steps_to_draw = 6.0
 
 // The order shouldn't depend on the machine, so it's chosen for one with this many cores.
 const typical_cores = 4.0
 
-// A longer search is worth a larger sample, and needs one, as its costly walks may be rare. So the
-// sample grows until it takes this share of the search's time.
-const share_for_sample = 0.005
-const min_sample = 128
-const max_sample = 32_768
-
-// The basis has to settle the scalars last. A search that's longer than `rival` is of no interest,
-// so it only gets a small sample.
-pub fn estimate(problem: Problem, basis: [Vector], rival: F64) -> Estimate {
+// Draws `size` walks at each stage. The basis has to settle the scalars last.
+pub fn estimate(problem: Problem, basis: [Vector], size: Int) -> Estimate {
   proved require span.have_width(basis, problem.width())
 
   // A step is slower in wider integers.
-  estimate_in<Int>(problem, basis, rival, 1.0) catch Overflow(_) {
-    estimate_in<i128>(problem, basis, rival, 2.0) catch Overflow(_) {
-      estimate_in<Integer>(problem, basis, rival, 20.0) catch Overflow(_) {
+  estimate_in<Int>(problem, basis, size, slowness: 1.0) catch Overflow(_) {
+    estimate_in<i128>(problem, basis, size, slowness: 2.0) catch Overflow(_) {
+      estimate_in<Integer>(problem, basis, size, slowness: 20.0) catch Overflow(_) {
         panic("big integers don't overflow")
       }
     }
   }
 }
 
-fn estimate_in<N: Whole>(problem: Problem, basis: [Vector], rival: F64, slowness: F64) -> Estimate {
+fn estimate_in<N: Whole>(problem: Problem, basis: [Vector], size: Int, slowness: F64) -> Estimate {
   proved require span.have_width(basis, problem.width())
 
   depth = basis.size - problem.particle_at.count(index => problem.particles[index].is_scalar)
-  if depth == 0 { return Estimate { duration: 0.0, effort: 0.0 } }
-
   stages = plan.stages<N>(problem, basis)
   origin = Walk<N> { charges: List.filled(problem.width(), N.exactly(0)), found: [] }
-  cores = min(F64(origin.choices(stages).count()), typical_cores)
-  var size = min_sample, effort = 0.0
-  loop {
-    duration = origin.sampled_steps(stages, depth, size) * slowness / cores
-    effort += F64(size) * F64(depth) * steps_to_solve * slowness
-    if duration > rival or effort > duration * share_for_sample or size >= max_sample {
-      return Estimate { duration, effort }
-    }
-
-    size *= 4
-  }
-}
-
-// On average, this returns the steps in the first `depth` stages. Zeros cancel every sum, so walks
-// that start with them may be rare and yet cost the most. That's why the origin is in every sample.
-fn Walk.sampled_steps(self, stages: [Stage<N>], depth: Int, size: Int) -> F64 {
-  var rng = random.new(0), sample = List<Sampled<N>>(), steps = 0.0
+  var rng = random.new(0), sample = List<Sampled<N>>(), work = Work {}, first_choices = 1.0
   for done, stage in stages[..depth] {
-    sample.push(Sampled { walk: self, weight: 1.0 })
-    choices = sample.map(each => each.walk.choices(stages[done..]))
-    var total = 0.0
-    for i, each in sample {
-      total += each.weight * F64(choices[i].count())
-      if not stage.equations.is_empty() and choices[i] is not :blocked {
-        steps += each.weight * steps_to_solve
+    // Zeros cancel every sum, so the origin may lead to most of the work, however rare it is.
+    sample.push(Sampled { walk: origin, weight: 1.0, is_central: true })
+    var branches = List<Branch<N>>()
+    for parent, each in sample {
+      each.branch_out(parent, stages[done..], edit branches, edit work)
+    }
+
+    if done == 0 {
+      first_choices = branches.sum(branch => branch.weight)
+      for edit branch in branches {
+        branch.is_central = branch.weight * F64(pieces) < first_choices
       }
     }
 
-    steps += total
-
-    // Each walk is drawn from in proportion to the number that it leads to.
-    weight = total / F64(size)
-    var next = List<Sampled<N>>(), owed = rng.float()
-    for i, each in sample {
-      owed += each.weight * F64(choices[i].count()) / weight
-      while owed >= 1.0 {
-        owed -= 1.0
-        var walk = copy each.walk
-        walk.shift(stage, choices[i].draw(edit rng) else break)
-        is_origin = walk.charges.all(charge => charge.signum() == 0)
-        if not is_origin and walk.is_in_order(stage) and walk.meets_equations(stage) {
-          next.push(Sampled { walk, weight })
-        }
-      }
-    }
-
-    sample = next
+    for branch in branches { work.add(branch.weight, branch.is_central) }
+    sample = next_sample(sample, branches, stage, size, edit rng)
   }
 
-  steps
+  Estimate {
+    duration: max(work.total / min(first_choices, typical_cores), work.central) * slowness,
+    effort: F64(size) * F64(depth) * steps_to_draw * slowness,
+  }
 }
 
-// A walk that stands for `weight` of them.
-type Sampled<N: Whole> { walk: Walk<N>, weight: F64 }
+// A walk that stands for `weight` of them. It's central if its first multiple is so small that it's
+// likely to be in the same piece as zero. Only one core works on a piece.
+type Sampled<N: Whole> { walk: Walk<N>, weight: F64, is_central: Bool }
 
-// The multiples that a stage would try.
-type Choices<N: Whole> = blocked | range(low: N, count: Int) | roots(List<N>)
+// `count` multiples from `low` up, which a walk in the sample would try. They stand for `weight`.
+type Branch<N: Whole> { parent: Int, low: N, count: Int, weight: F64, is_central: Bool }
 
-fn Walk.choices(self, stages: [Stage<N>]) -> Choices<N> {
-  (low, high) = @multiples(stages)
-  if high.is_below(low) { return :blocked }
+// The steps of all the walks, and of the central ones.
+type Work { total: F64 = 0.0, central: F64 = 0.0 }
 
-  polynomial = @polynomial_to_solve(stages[0])
-  if polynomial.is_zero() {
-    // A range can be longer than an Int can say, but no search could get that far through it.
-    return :range(low, high.minus(low).plus(N.exactly(1)).as_int() else Int.max_value())
-  }
+fn Work.add(edit self, steps: F64, is_central: Bool) {
+  @total += steps
+  if is_central { @central += steps }
+}
 
-  var roots = List<N>(), next = copy low
+// A range of multiples is cut at these, so that the small ones are in branches of their own.
+const cuts = [-32_768, -512, -32, -4, 4, 32, 512, 32_768]
+
+// Adds the multiples that the next stage would try, and the work of finding them.
+fn Sampled.branch_out(
+  self,
+  parent: Int,
+  stages: [Stage<N>],
+  edit branches: List<Branch<N>>,
+  edit work: Work,
+) {
+  (low, high) = @walk.multiples(stages)
+  if high.is_below(low) { return }
+
+  polynomial = @walk.polynomial_to_solve(stages[0])
+  if not stages[0].equations.is_empty() { work.add(@weight * steps_to_solve, @is_central) }
+  var next = copy low
   while polynomial.first_root(next, high) is some(root) {
-    next = root.plus(N.exactly(1))
-    roots.push(root)
-  }
+    next = (if polynomial.is_zero() { high } else { root }).plus(N.exactly(1))
+    for cut in cuts {
+      if root.is_below(N.exactly(cut)) and N.exactly(cut).is_below(next) { next = N.exactly(cut) }
+    }
 
-  :roots(roots)
-}
-
-fn Choices.count(self) -> Int {
-  match self {
-    :blocked => 0
-    :range(_, count) => count
-    :roots(roots) => roots.size
+    // A range can be longer than an Int can say, but no search could get that far through it.
+    count = next.minus(root).as_int() else Int.max_value()
+    weight = @weight * F64(count)
+    branches.push(Branch { parent, low: root, count, weight, is_central: @is_central })
   }
 }
 
-fn Choices.draw(self, edit rng: Rng) -> N? {
-  match self {
-    :blocked => none
-    :range(low, count) => low.plus(N.exactly(rng.below(count)))
-    :roots(roots) => rng.choice(roots)
+// Draws `size` walks from the branches, and returns those that get through the stage, but for the
+// origin. Small multiples are rare, but get through far more often than others. So a branch's share
+// goes by the square root of its weight, and its walks' weights make up for that.
+fn next_sample<N: Whole>(
+  sample: [Sampled<N>],
+  branches: [Branch<N>],
+  stage: Stage<N>,
+  size: Int,
+  edit rng: Rng,
+) -> List<Sampled<N>> {
+  shares = branches.sum(branch => branch.weight.sqrt())
+  var next = List<Sampled<N>>(), owed = rng.float()
+  for branch in branches {
+    draws = F64(size) * branch.weight.sqrt() / shares
+    owed += draws
+    while owed >= 1.0 {
+      owed -= 1.0
+      var walk = copy sample[branch.parent].walk
+      walk.shift(stage, branch.low.plus(N.exactly(rng.below(branch.count))))
+      is_origin = walk.charges.all(charge => charge.signum() == 0)
+      if not is_origin and walk.is_in_order(stage) and walk.meets_equations(stage) {
+        next.push(Sampled { walk, weight: branch.weight / draws, is_central: branch.is_central })
+      }
+    }
   }
+
+  next
 }

@@ -4,11 +4,17 @@ import big { Integer }
 import ./coupling { Coupling }
 import ./lattice { Vector, generates }
 import ./problem { Problem }
-import ./search
+import ./search { Estimate }
 import ./span
 
-// Estimates are rough, so an order has to seem this much quicker to replace another.
+// Estimates are rough, so another order has to seem this much quicker than the listed one.
 const margin = 1.25
+
+// A longer search is worth a larger sample, and needs one, as its costly walks may be rare. So the
+// sample for the order that seems quickest grows until it takes this share of the search's time.
+const share_for_sample = 0.005
+const min_sample = 128
+const max_sample = 32_768
 
 // Returns a basis for the solutions of the rows, whose multiples settle the charges in a good
 // order. That's the problem's own, with the scalars last, unless some particle has a tighter limit.
@@ -18,17 +24,24 @@ pub fn basis_for(problem: Problem, rows: [Vector]) -> List<Vector> {
   claim is_basis(result, rows, problem.width())
 
   listed = listed_order(problem)
-  basis = lattice.kernel_in_order(rows, listed)
-  if problem.limits.all(limit => limit == problem.limit) { return basis }
-
-  var best = Choice.new(problem, rows, listed, basis)
-  for order in [tight_first_in_sums(problem, listed), tight_first(problem, listed)] {
-    invariant is_basis(best.basis, rows, problem.width())
-
-    if best.effort < best.duration { best.consider(problem, rows, order) }
+  if problem.limits.all(limit => limit == problem.limit) {
+    return lattice.kernel_in_order(rows, listed)
   }
 
-  best.basis
+  var trials: List<Trial> = [Trial.new(problem, rows, listed, handicap: 1.0)]
+  loop {
+    invariant every trial in trials { trial.fits(rows, problem.width()) }
+
+    best = trials.find_min_by(trial => trial.estimate.duration * trial.handicap)
+      else panic("the listed order was tried")
+    if next_trial(problem, rows, trials, trials[best]) is some(trial) {
+      trials.push(trial)
+    } else if trials[best].deserves_larger_sample() {
+      trials[best].sample_again(problem)
+    } else {
+      return trials[best].basis
+    }
+  }
 }
 
 pub spec fn is_basis(vectors: [Vector], rows: [Vector], width: Int) -> Bool {
@@ -38,42 +51,62 @@ pub spec fn is_basis(vectors: [Vector], rows: [Vector], width: Int) -> Bool {
 
 spec fn is_order(order: [Int], width: Int) -> Bool { is_permutation(order, range_list(0, width)) }
 
-// The quickest of the orders that have been tried, how long its search would take, and how long it
-// has taken to try them.
-type Choice {
+// An order whose search has been sampled. Its duration counts for `handicap` times as much, and
+// `effort` is all the steps that have been spent on it.
+type Trial {
   order: List<Int>,
   basis: List<Vector>,
-  duration: F64,
+  handicap: F64,
+  sample_size: Int,
+  estimate: Estimate,
   effort: F64,
-  tried: Set<List<Int>>,
 }
 
-fn Choice.new(problem: Problem, rows: [Vector], order: [Int], take basis: List<Vector>) -> Choice {
-  proved require span.have_width(basis, problem.width())
-
-  estimate = search.estimate(problem, basis, F64.infinity())
-  effort = setup_effort(problem, rows) + estimate.effort
-  Choice { order, basis, duration: estimate.duration, effort, tried: Set.of([copy order]) }
+spec fn Trial.fits(self, rows: [Vector], width: Int) -> Bool {
+  is_order(@order, width) and is_basis(@basis, rows, width)
 }
 
-fn Choice.consider(edit self, problem: Problem, rows: [Vector], order: [Int]) {
+fn Trial.new(problem: Problem, rows: [Vector], order: [Int], handicap: F64) -> Trial {
   require every row in rows { row.size == problem.width() }
-  proved require is_order(order, problem.width()), is_basis(@basis, rows, problem.width())
-  claim is_basis(@basis, rows, problem.width())
+  proved require is_order(order, problem.width())
+  claim result.fits(rows, problem.width())
 
-  if @tried.has(order) { return }
-  @tried.add(order)
   basis = lattice.kernel_in_order(rows, order)
-  estimate = search.estimate(problem, basis, @duration)
-  @effort += setup_effort(problem, rows) + estimate.effort
-  if estimate.duration * margin < @duration {
-    (@order, @basis, @duration) = (order, basis, estimate.duration)
-  }
+  estimate = search.estimate(problem, basis, min_sample)
+
+  // Finding a basis and planning its search take about this many steps.
+  setup = F64(problem.width()).powi(2) * F64(rows.size + 4)
+  effort = setup + estimate.effort
+  Trial { order, basis, handicap, sample_size: min_sample, estimate, effort }
 }
 
-// Finding a basis and planning its search take about this many steps.
-fn setup_effort(problem: Problem, rows: [Vector]) -> F64 {
-  F64(problem.width()).powi(2) * F64(rows.size + 4)
+fn Trial.deserves_larger_sample(self) -> Bool {
+  @sample_size < max_sample and @effort < @estimate.duration * share_for_sample
+}
+
+fn Trial.sample_again(edit self, problem: Problem) {
+  proved require span.have_width(@basis, problem.width())
+
+  @sample_size *= 4
+  @estimate = search.estimate(problem, @basis, @sample_size)
+  @effort += @estimate.effort
+}
+
+// Tries another order, unless there's none left, or the best one's search is too short to need it.
+fn next_trial(problem: Problem, rows: [Vector], trials: [Trial], best: Trial) -> Trial? {
+  require every row in rows { row.size == problem.width() }
+  proved require trials.size > 0, is_order(trials[0].order, problem.width())
+  claim if result is some(trial) { trial.fits(rows, problem.width()) }
+
+  effort = trials.sum(trial => trial.effort)
+  if effort >= best.estimate.duration { return none }
+
+  listed = trials[0].order
+  for order in [tight_first_in_sums(problem, listed), tight_first(problem, listed)] {
+    if trials.all(trial => trial.order != order) { return Trial.new(problem, rows, order, margin) }
+  }
+
+  none
 }
 
 fn is_scalar(problem: Problem, position: Int) -> Bool {

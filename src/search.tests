@@ -107,7 +107,7 @@ test "a search with tight limits is about as short wherever the wide particle is
 fn estimated(text: Str, limit: Int) -> F64 {
   problem = parse.read_problem(text, limit)
   basis = lattice.kernel(linear_rows(problem), problem.width())
-  estimate(problem, basis, F64.infinity()).duration * typical_cores
+  estimate(problem, basis, 2000).duration * typical_cores
 }
 
 fn is_near(estimate: F64, steps: F64) -> Bool { 0.8 * steps < estimate < 1.25 * steps }
@@ -119,7 +119,14 @@ test "an estimate allows for the order of copies, and for charges that have to d
 
 test "an estimate doesn't miss a long search that only zeros lead to" {
   text = "particle a\nparticle b\nparticle c copies 3\nsum squares: a - 2 b"
-  expect is_near(estimated(text, 10_000), 20_000.0.powi(3) / 6.0)
+
+  // It's all in one piece, so only one core can work on it.
+  expect is_near(estimated(text, 10_000), typical_cores * 20_000.0.powi(3) / 6.0)
+}
+
+test "an estimate doesn't miss a long search that only small charges lead to" {
+  text = "particle a\nparticle b limit 3\nparticle c copies 2\nsum squares: a - b"
+  expect estimated(text, 100_000) > 5.0 * 200_000.0.powi(2) / 2.0
 }
 
 test "an estimate leaves out the scalars" {
