@@ -38,7 +38,7 @@ fn estimate_in<N: Whole>(problem: Problem, basis: [Vector], size: Int, slowness:
   var rng = random.new(0), sample = List<Sampled<N>>(), work = Work {}, first_choices = 1.0
   for done, stage in stages[..depth] {
     // Zeros cancel every sum, so the origin may lead to most of the work, however rare it is.
-    sample.push(Sampled { walk: origin, weight: 1.0, is_central: true })
+    sample.push(Sampled { walk: origin, weight: 1.0, scale: 0, is_central: true })
     var branches = List<Branch<N>>()
     for parent, each in sample {
       each.branch_out(parent, stages[done..], edit branches, edit work)
@@ -55,18 +55,21 @@ fn estimate_in<N: Whole>(problem: Problem, basis: [Vector], size: Int, slowness:
     sample = next_sample(sample, branches, stage, size, edit rng)
   }
 
+  // A few multiples seldom lead to even shares of the work, so a core needs two to keep busy.
+  cores = (first_choices / 2.0).clamp(1.0, typical_cores)
   Estimate {
-    duration: max(work.total / min(first_choices, typical_cores), work.central) * slowness,
+    duration: max(work.total / cores, work.central) * slowness,
     effort: F64(size) * F64(depth) * steps_to_draw * slowness,
   }
 }
 
-// A walk that stands for `weight` of them. It's central if its first multiple is so small that it's
-// likely to be in the same piece as zero. Only one core works on a piece.
-type Sampled<N: Whole> { walk: Walk<N>, weight: F64, is_central: Bool }
+// A walk that stands for `weight` of them. Its scale is that of its largest multiple. It's central
+// if its first is so small that it's likely to be in the same piece as zero, and so on the same
+// core.
+type Sampled<N: Whole> { walk: Walk<N>, weight: F64, scale: Int, is_central: Bool }
 
 // `count` multiples from `low` up, which a walk in the sample would try. They stand for `weight`.
-type Branch<N: Whole> { parent: Int, low: N, count: Int, weight: F64, is_central: Bool }
+type Branch<N: Whole> { parent: Int, low: N, count: Int, weight: F64, scale: Int, is_central: Bool }
 
 // The steps of all the walks, and of the central ones.
 type Work { total: F64 = 0.0, central: F64 = 0.0 }
@@ -76,8 +79,13 @@ fn Work.add(edit self, steps: F64, is_central: Bool) {
   if is_central { @central += steps }
 }
 
-// A range of multiples is cut at these, so that the small ones are in branches of their own.
+// A range of multiples is cut at these, so that each branch has one scale.
 const cuts = [-32_768, -512, -32, -4, 4, 32, 512, 32_768]
+
+// This is 0 between the middle cuts, and 1 more for each cut further out.
+fn scale_of<N: Whole>(multiple: N) -> Int {
+  (cuts.count(cut => multiple.is_below(N.exactly(cut))) - cuts.size / 2).abs()
+}
 
 // Adds the multiples that the next stage would try, and the work of finding them.
 fn Sampled.branch_out(
@@ -102,13 +110,14 @@ fn Sampled.branch_out(
     // A range can be longer than an Int can say, but no search could get that far through it.
     count = next.minus(root).as_int() else Int.max_value()
     weight = @weight * F64(count)
-    branches.push(Branch { parent, low: root, count, weight, is_central: @is_central })
+    scale = max(@scale, scale_of(root))
+    branches.push(Branch { parent, low: root, count, weight, scale, is_central: @is_central })
   }
 }
 
 // Draws `size` walks from the branches, and returns those that get through the stage, but for the
-// origin. Small multiples are rare, but get through far more often than others. So a branch's share
-// goes by the square root of its weight, and its walks' weights make up for that.
+// origin. Small multiples are rare, but get through far more often than others. So each scale gets
+// an equal share, and its walks' weights make up for that.
 fn next_sample<N: Whole>(
   sample: [Sampled<N>],
   branches: [Branch<N>],
@@ -116,18 +125,21 @@ fn next_sample<N: Whole>(
   size: Int,
   edit rng: Rng,
 ) -> List<Sampled<N>> {
-  shares = branches.sum(branch => branch.weight.sqrt())
+  var totals = Map<Int, F64>()
+  for branch in branches { totals.get_or_insert(branch.scale, 0.0) += branch.weight }
+
   var next = List<Sampled<N>>(), owed = rng.float()
   for branch in branches {
-    draws = F64(size) * branch.weight.sqrt() / shares
-    owed += draws
+    total = totals.get(branch.scale) else panic("its weight was added")
+    weight = total * F64(totals.size) / F64(size)
+    owed += branch.weight / weight
     while owed >= 1.0 {
       owed -= 1.0
       var walk = copy sample[branch.parent].walk
       walk.shift(stage, branch.low.plus(N.exactly(rng.below(branch.count))))
       is_origin = walk.charges.all(charge => charge.signum() == 0)
       if not is_origin and walk.is_in_order(stage) and walk.meets_equations(stage) {
-        next.push(Sampled { walk, weight: branch.weight / draws, is_central: branch.is_central })
+        next.push(Sampled { walk, weight, scale: branch.scale, is_central: branch.is_central })
       }
     }
   }
