@@ -128,11 +128,12 @@ fn next_sample<N: Whole>(
   var totals = Map<Int, F64>()
   for branch in branches { totals.get_or_insert(branch.scale, 0.0) += branch.weight }
 
+  share = F64(size) / F64(totals.size)
   var next = List<Sampled<N>>(), owed = rng.float()
   for branch in branches {
     total = totals.get(branch.scale) else panic("its weight was added")
-    weight = total * F64(totals.size) / F64(size)
-    owed += branch.weight / weight
+    weight = total / share
+    owed += share * (branch.weight / total)
     while owed >= 1.0 {
       owed -= 1.0
       var walk = copy sample[branch.parent].walk

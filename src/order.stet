@@ -10,11 +10,16 @@ import ./span
 // Estimates are rough, so another order has to seem this much quicker than the listed one.
 const margin = 1.25
 
+// Moving one particle at a time gives many orders, some of which will seem quick by chance. They're
+// tried until the choice has taken this share of the search's time.
+const margin_for_moves = 4.0
+const share_for_moves = 0.3
+
 // A longer search is worth a larger sample, and needs one, as its costly walks may be rare. So the
 // sample for the order that seems quickest grows until it takes this share of the search's time.
-const share_for_sample = 0.005
-const min_sample = 128
-const max_sample = 32_768
+const share_for_sample = 0.01
+const min_sample = 256
+const max_sample = 16_384
 
 // Returns a basis for the solutions of the rows, whose multiples settle the charges in a good
 // order. That's the problem's own, with the scalars last, unless some particle has a tighter limit.
@@ -34,9 +39,9 @@ pub fn basis_for(problem: Problem, rows: [Vector]) -> List<Vector> {
 
     best = trials.find_min_by(trial => trial.estimate.duration * trial.handicap)
       else panic("the listed order was tried")
-    if next_trial(problem, rows, trials, trials[best]) is some(trial) {
-      trials.push(trial)
-    } else if trials[best].deserves_larger_sample() {
+    if next_order(problem, trials, trials[best]) is some((order, handicap)) {
+      trials.push(Trial.new(problem, rows, order, handicap))
+    } else if trials[best].deserves_larger_sample(trials) {
       trials[best].sample_again(problem)
     } else {
       return trials[best].basis
@@ -80,8 +85,10 @@ fn Trial.new(problem: Problem, rows: [Vector], order: [Int], handicap: F64) -> T
   Trial { order, basis, handicap, sample_size: min_sample, estimate, effort }
 }
 
-fn Trial.deserves_larger_sample(self) -> Bool {
-  @sample_size < max_sample and @effort < @estimate.duration * share_for_sample
+// A small sample may have missed most of the work, so it can't win against a larger one.
+fn Trial.deserves_larger_sample(self, trials: [Trial]) -> Bool {
+  trials.any(other => other.sample_size > @sample_size)
+    or (@sample_size < max_sample and @effort < @estimate.duration * share_for_sample)
 }
 
 fn Trial.sample_again(edit self, problem: Problem) {
@@ -92,21 +99,54 @@ fn Trial.sample_again(edit self, problem: Problem) {
   @effort += @estimate.effort
 }
 
-// Tries another order, unless there's none left, or the best one's search is too short to need it.
-fn next_trial(problem: Problem, rows: [Vector], trials: [Trial], best: Trial) -> Trial? {
-  require every row in rows { row.size == problem.width() }
+// Returns another order to try and its handicap, unless there's none left, or the best one's search
+// is too short to need it.
+fn next_order(problem: Problem, trials: [Trial], best: Trial) -> (List<Int>, F64)? {
   proved require trials.size > 0, is_order(trials[0].order, problem.width())
-  claim if result is some(trial) { trial.fits(rows, problem.width()) }
+  proved require is_order(best.order, problem.width())
+  claim if result is some((order, _)) { is_order(order, problem.width()) }
 
   effort = trials.sum(trial => trial.effort)
   if effort >= best.estimate.duration { return none }
 
   listed = trials[0].order
   for order in [tight_first_in_sums(problem, listed), tight_first(problem, listed)] {
-    if trials.all(trial => trial.order != order) { return Trial.new(problem, rows, order, margin) }
+    if is_untried(trials, order) { return (order, margin) }
+  }
+
+  // Moves start from an order whose estimate can be trusted.
+  if best.deserves_larger_sample(trials) or effort >= best.estimate.duration * share_for_moves {
+    return none
+  }
+
+  for from, particle in problem.particles {
+    for to, other in problem.particles {
+      if particle.is_scalar or other.is_scalar { continue }
+      order = moved(problem, best.order, from, to)
+      if is_untried(trials, order) { return (order, margin_for_moves) }
+    }
   }
 
   none
+}
+
+fn is_untried(trials: [Trial], order: [Int]) -> Bool { trials.all(trial => trial.order != order) }
+
+// Moves a particle's positions to the far side of another's.
+fn moved(problem: Problem, order: [Int], particle: Int, other: Int) -> List<Int> {
+  claim is_permutation(result, order)
+
+  particle_in = order.map(i => problem.particle_at[i])
+  (some(from), some(to)) =
+    (particle_in.find(particle), particle_in.find(other)) else panic("each particle has a position")
+  ahead = Set.of(order[..if from < to { to + problem.particles[other].copies } else { to }])
+  order.sorted_by(i => if problem.particle_at[i] == particle {
+    1
+  } else if ahead.has(i) {
+    0
+  } else {
+    2
+  })
 }
 
 fn is_scalar(problem: Problem, position: Int) -> Bool {

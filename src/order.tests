@@ -27,3 +27,10 @@ test "if a scalar has to be guessed, it's the one with the lowest limit" {
   text = "scalar S\nscalar T\nscalar U limit 1\nallow: S + T\nallow: T + U"
   expect names_in_order(text) == "U T S"
 }
+
+test "a particle moves past another with all its copies" {
+  problem =
+    parse.read_problem("particle a copies 2\nscalar S\nparticle b multiplicity 2 copies 2", 9)
+  (particle, other) = each((0, 2), (2, 0))
+  expect moved(problem, listed_order(problem), particle, other) == [3, 4, 0, 1, 2]
+}

@@ -137,3 +137,11 @@ test "an estimate leaves out the scalars" {
 test "a search too long to run can still be estimated" {
   expect estimated("particle a copies {each(3, 30)}\nsum cubes", Int.max_value()) > 1.0e30
 }
+
+test "of two wide particles, the one in more sums is settled first, wherever it's listed" {
+  (e, n) = ("particle e copies 3\n", "particle N copies 3\n")
+  tight = "particle Q multiplicity 6 copies 2 limit 1\n"
+  sums = "sum charges: Q + e\nsum charges\nsum squares: 3 Q - e\nsum cubes"
+  most = 2 * steps_as_listed(tight + e + n + sums, 1000, Int.max_value())
+  expect steps_taken(each(n + e + tight, n + tight + e, tight + n + e) + sums, 1000, most) <= most
+}
