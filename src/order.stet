@@ -119,10 +119,10 @@ fn next_order(problem: Problem, trials: [Trial], best: Trial) -> (List<Int>, F64
     return none
   }
 
-  for from, particle in problem.particles {
-    for to, other in problem.particles {
-      if particle.is_scalar or other.is_scalar { continue }
-      order = moved(problem, best.order, from, to)
+  runs = run_starts(problem)
+  for run in runs {
+    for other in runs {
+      order = moved(problem, best.order, run, other)
       if is_untried(trials, order) { return (order, margin_for_moves) }
     }
   }
@@ -132,20 +132,33 @@ fn next_order(problem: Problem, trials: [Trial], best: Trial) -> (List<Int>, F64
 
 fn is_untried(trials: [Trial], order: [Int]) -> Bool { trials.all(trial => trial.order != order) }
 
-// Moves a particle's positions to the far side of another's.
-fn moved(problem: Problem, order: [Int], particle: Int, other: Int) -> List<Int> {
+// Interchangeable positions that have the same limit have to keep their order, since each is
+// bounded from above only by the one before it. So they move together.
+fn move_together(problem: Problem, a: Int, b: Int) -> Bool {
+  problem.groups[a] == problem.groups[b] and problem.limits[a] == problem.limits[b]
+}
+
+// Returns the first position of each run that moves together, leaving out the scalars.
+fn run_starts(problem: Problem) -> List<Int> {
+  positions = List.filled_by(problem.width(), i => i)
+  positions.filter(
+    i => not is_scalar(problem, i) and (i == 0 or not move_together(problem, i - 1, i))
+  )
+}
+
+// Moves a position to the far side of another, each with all that move together with it.
+fn moved(problem: Problem, order: [Int], position: Int, other: Int) -> List<Int> {
   claim is_permutation(result, order)
 
-  particle_in = order.map(i => problem.particle_at[i])
-  (some(from), some(to)) =
-    (particle_in.find(particle), particle_in.find(other)) else panic("each particle has a position")
-  ahead = Set.of(order[..if from < to { to + problem.particles[other].copies } else { to }])
-  order.sorted_by(i => if problem.particle_at[i] == particle {
-    1
-  } else if ahead.has(i) {
-    0
-  } else {
-    2
+  (some(from), some(first), some(last)) = (
+    order.find(position),
+    order.find_where(i => move_together(problem, i, other)),
+    order.find_last_where(i => move_together(problem, i, other)),
+  ) else panic("each position has a place")
+  ahead = Set.of(order[..if from < first { last + 1 } else { first }])
+  order.sorted_by(i => {
+    if move_together(problem, i, position) { return 1 }
+    if ahead.has(i) { 0 } else { 2 }
   })
 }
 

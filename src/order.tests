@@ -1,3 +1,4 @@
+import random
 import ./parse
 
 test "lower limits go first, but only among charges in the same sums" {
@@ -31,6 +32,42 @@ test "if a scalar has to be guessed, it's the one with the lowest limit" {
 test "a particle moves past another with all its copies" {
   problem =
     parse.read_problem("particle a copies 2\nscalar S\nparticle b multiplicity 2 copies 2", 9)
-  (particle, other) = each((0, 2), (2, 0))
-  expect moved(problem, listed_order(problem), particle, other) == [3, 4, 0, 1, 2]
+  (position, other) = each((0, 3), (3, 0))
+  expect moved(problem, listed_order(problem), position, other) == [3, 4, 0, 1, 2]
+}
+
+// Searches that are small enough for the model are too short to be given another order.
+test "every order that may be tried finds the same assignments" (seed: u32) {
+  set_time_limit(120s)
+  var rng = random.new(seed)
+  var lines = List.filled_by(4, i => {
+    limit = ["", "", " limit 1", " limit 2"][rng.below(4)]
+    "particle p{i} multiplicity {1 + rng.below(2)} copies {if i == 0 { 2 } else { 1 }}{limit}"
+  })
+
+  lines.push("scalar S")
+  rng.shuffle(edit lines)
+  conditions = ["sum charges", "sum cubes", "sum squares: p0 + p1 - p2", "allow: p0 - 2 S"]
+  for line in conditions {
+    if rng.below(3) > 0 { lines.push(line) }
+  }
+
+  problem = parse.read_problem(lines.join("\n"), 3)
+  listed = listed_order(problem)
+  expected = found_in(problem, listed)
+  runs = run_starts(problem)
+  for start in [listed, tight_first(problem, listed), tight_first_in_sums(problem, listed)] {
+    var order = copy start
+    for _ in 0..3 {
+      expect found_in(problem, order) == expected and is_scalar(problem, order[order.size - 1])
+      order = moved(problem, order, runs[rng.below(runs.size)], runs[rng.below(runs.size)])
+    }
+  }
+}
+
+fn found_in(problem: Problem, order: [Int]) -> List<List<Int>> {
+  rows = problem.sums.filter(sum => sum.power == :charges).map(sum => sum.coefficients)
+  basis = lattice.kernel_in_order(rows, order)
+  expect search.estimate(problem, basis, min_sample).duration >= 0.0
+  search.assignments(problem, basis).sorted()
 }

@@ -102,3 +102,15 @@ test "scalars that couplings fix aren't guessed, whatever the order of the lines
   text = (lines + couplings).join("\n") + ["", "\nsum charges", "\nsum cubes"][rng.below(3)]
   expect listed(parse.read_problem(text, 10.pow(15))) == listed(parse.read_problem(text, 32))
 }
+
+test "a search that's long enough to be reordered keeps interchangeable particles in order" {
+  text = """
+    scalar S limit 3
+    particle a
+    particle b multiplicity 6
+    particle c
+    particle d copies 3
+    allow: S + d + S
+    """
+  expect listed(parse.read_problem(text, 5)).size == 118_006
+}
