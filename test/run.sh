@@ -35,6 +35,16 @@ for file in "$examples/wide-neutrinos.txt" wide-first; do
   expect_line "8 assignments with charges from -100 to 100 $tight:"
 done
 
+# So they do with scalars that couplings fix, even if those are listed first.
+{
+  printf 'scalar S\nscalar H\n'
+  cat wide-first
+  grep '^allow' "$examples/higgs.txt"
+  echo 'allow: N + N + S'
+} > with-scalars
+timeout 20 "$PROGRAM" with-scalars -l 3000 > out || { echo "the scalars failed, or took 20 s"; exit 1; }
+expect_line "24 assignments with charges from -3000 to 3000 $tight:"
+
 # A limit on one of five interchangeable fermions keeps just the assignments with a charge that small.
 count=$("$PROGRAM" "$examples/five-fermions.txt" --limit 200 | awk 'NR > 2 {
   for (i = 2; i <= NF; i++) if (-20 <= $i && $i <= 20) { kept++; next }
