@@ -249,7 +249,7 @@ spec fn reaches<N: Whole>(reach: N?, distance: Int) -> Bool {
 }
 
 // Returns the least and the greatest multiple that are worth trying at the next stage.
-fn Walk.multiples(self, stages: [Stage<N>]) -> (N, N) {
+inline fn Walk.multiples(self, stages: [Stage<N>]) -> (N, N) {
   spec charges = worths(@charges)
   claim if succeeds {
     every x: Multiple {
@@ -290,7 +290,7 @@ fn tighten<N: Whole>(edit reach: N?, take allowed: N) {
 
 // Returns the first of the stage's polynomials that isn't zero everywhere. If there's none, every
 // multiple is a root.
-fn Walk.polynomial_to_solve(self, stage: Stage<N>) -> Cubic<N> {
+inline fn Walk.polynomial_to_solve(self, stage: Stage<N>) -> Cubic<N> {
   claim if succeeds {
     every x: Multiple {
       if stage.is_solved(worths(@charges), x.value) { result.value_at(x.value) == 0 }
@@ -305,7 +305,7 @@ fn Walk.polynomial_to_solve(self, stage: Stage<N>) -> Cubic<N> {
   cubic.zero<N>()
 }
 
-fn Walk.is_in_order(self, stage: Stage<N>) -> Bool {
+inline fn Walk.is_in_order(self, stage: Stage<N>) -> Bool {
   claim if succeeds { result == stage.is_in_order(worths(@charges)) }
 
   for pair in stage.pairs {
@@ -317,7 +317,7 @@ fn Walk.is_in_order(self, stage: Stage<N>) -> Bool {
   true
 }
 
-fn Walk.meets_equations(self, stage: Stage<N>) -> Bool {
+inline fn Walk.meets_equations(self, stage: Stage<N>) -> Bool {
   claim if succeeds { result == stage.is_solved(worths(@charges), 0) }
 
   stage.equations.all(equation => @polynomial(equation).constant.signum() == 0)
