@@ -56,12 +56,14 @@ pub spec fn is_basis(vectors: [Vector], rows: [Vector], width: Int) -> Bool {
 
 spec fn is_order(order: [Int], width: Int) -> Bool { is_permutation(order, range_list(0, width)) }
 
-// An order whose search has been sampled. Its duration counts for `handicap` times as much, and
-// `effort` is all the steps that have been spent on it.
+// An order whose search has been sampled. Its duration counts for `handicap` times as much.
+// `effort` is all the steps that have been spent on it, of which `setup` went to its basis and its
+// plan.
 type Trial {
   order: List<Int>,
   basis: List<Vector>,
   handicap: F64,
+  setup: F64,
   sample_size: Int,
   estimate: Estimate,
   effort: F64,
@@ -79,10 +81,9 @@ fn Trial.new(problem: Problem, rows: [Vector], order: [Int], handicap: F64) -> T
   basis = lattice.kernel_in_order(rows, order)
   estimate = search.estimate(problem, basis, min_sample)
 
-  // Finding a basis and planning its search take about this many steps.
   setup = F64(problem.width()).powi(2) * F64(rows.size + 4)
   effort = setup + estimate.effort
-  Trial { order, basis, handicap, sample_size: min_sample, estimate, effort }
+  Trial { order, basis, handicap, setup, sample_size: min_sample, estimate, effort }
 }
 
 // A small sample may have missed most of the work, so it can't win against a larger one.
@@ -106,8 +107,8 @@ fn next_order(problem: Problem, trials: [Trial], best: Trial) -> (List<Int>, F64
   proved require is_order(best.order, problem.width())
   claim if result is some((order, _)) { is_order(order, problem.width()) }
 
-  effort = trials.sum(trial => trial.effort)
-  if effort >= best.estimate.duration { return none }
+  // With hundreds of charges, finding another basis may take longer than the search.
+  if best.setup >= best.estimate.duration { return none }
 
   listed = trials[0].order
   for order in [tight_first_in_sums(problem, listed), tight_first(problem, listed)] {
@@ -115,6 +116,7 @@ fn next_order(problem: Problem, trials: [Trial], best: Trial) -> (List<Int>, F64
   }
 
   // Moves start from an order whose estimate can be trusted.
+  effort = trials.sum(trial => trial.effort)
   if best.deserves_larger_sample(trials) or effort >= best.estimate.duration * share_for_moves {
     return none
   }

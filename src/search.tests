@@ -4,17 +4,18 @@ import ./lattice
 import ./order
 import ./parse
 
-// Counts the multiples that the search would try, but stops once there are more than `most`.
-fn Walk.count_steps(edit self, stages: [Stage<N>], most: Int) -> Int {
-  stage = stages.first() else return 0
-  (low, high) = @multiples(stages)
+// Counts the steps from the next stage's multiples in a range, but stops once they're over `most`.
+fn Walk.count_steps(edit self, stages: [Stage<N>], low: N, high: N, most: Int) -> Int {
+  stage = stages[0]
   polynomial = @polynomial_to_solve(stage)
   var next = copy low, steps = 0
   while steps <= most and polynomial.first_root(next, high) is some(multiple) {
     steps += 1
     @shift(stage, multiple)
-    if @is_in_order(stage) and @meets_equations(stage) {
-      steps += @count_steps(stages[1..], most - steps)
+    if stages.size > 1 and @is_in_order(stage) and @meets_equations(stage) {
+      (least, greatest) = @multiples(stages[1..])
+      if not (greatest.is_below(least) or stages[1].equations.is_empty()) { steps += 3 }
+      steps += @count_steps(stages[1..], least, greatest, most - steps)
     }
 
     @shift(stage, N.exactly(0).minus(multiple))
@@ -24,9 +25,21 @@ fn Walk.count_steps(edit self, stages: [Stage<N>], most: Int) -> Int {
   steps
 }
 
+// Four times the steps on the busiest of four cores, so it's all the steps if they share evenly.
 fn steps_along(problem: Problem, basis: [Vector], most: Int) -> Int {
+  if basis.is_empty() { return 0 }
+  stages = plan.stages<i128>(problem, basis)
   var walk = Walk<i128> { charges: List.filled(problem.width(), i128(0)), found: [] }
-  walk.count_steps(plan.stages<i128>(problem, basis), most)
+  (low, high) = walk.multiples(stages)
+  length = (high - low) / pieces + 1
+  var loads = [0; 4], first = low
+  while first <= high and loads.max() is some(busiest) and 4 * busiest <= most {
+    idlest = loads.find_min_by(load => load) else panic("there are four")
+    loads[idlest] += walk.count_steps(stages, first, min(first + length - 1, high), most)
+    first += length
+  }
+
+  4 * (loads.max() else 0)
 }
 
 fn linear_rows(problem: Problem) -> List<Vector> {
