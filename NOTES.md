@@ -20,7 +20,9 @@ None.
 ## Other rules
 - Giving every particle, scalars included, the charge 0 isn't counted as an assignment.
 - A limit bounds the magnitude of each charge, once common factors are removed.
-- A particle's own limit shortens the search, and doesn't only sift its results.
+- A limit on a particle that's interchangeable with no other leaves a search about as quick as without
+  it, or quicker. Tight limits shorten a search wherever the wide particle is listed, and a scalar that
+  an `allow` fixes isn't guessed. README.md lists the exceptions.
 - The heading and the message for an empty search name each particle whose limit is below the
   problem's, in the file's order, even if the columns are in another.
 - A swap that works only if whole sets of particles, or the sums themselves, trade places isn't

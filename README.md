@@ -145,11 +145,10 @@ at a time, in the order of the particles. The last unknown of each sum of square
 guessed, but found as an integer root of a polynomial, so list last any particle that only some of
 those sums mention. All arithmetic is exact, and moves to wider integers when it has to.
 
-A particle's own limit narrows its unknowns' ranges. Among particles in the same sums of squares and
-cubes, those with lower limits are searched first, so that the widest are found as roots. A limit
-that's only a little tighter than those of interchangeable particles can cost more than it saves,
-as their order is then less certain: five fermions with limits from 196 to 200 take seven times as
-long as with 200 for all.
+A particle's own limit narrows its unknowns' ranges, and may make another order much better. So if any
+particle has a limit below the problem's, the program samples the search in several orders: the file's,
+tight limits first, and others with one particle moved at a time. It keeps the file's order unless
+another seems clearly quicker. The order never changes what's printed.
 
 Scalars are searched last, wherever they're listed. If an `allow` fixes a scalar once the charges
 before it are known, the few charges that could meet it are worked out, and none is guessed. Scalars
@@ -157,6 +156,20 @@ are taken in an order that lets one fix the next. Apart from that, couplings don
 They're tested on each assignment as it's found, so those that they drop take no memory. A coupling's
 test keeps each distinct total of its terms, which is costly only if it has dozens of terms with
 different weights, for particles with several copies.
+
+These searches can still be slow because of limits, scalars or the order of the lines:
+- **Interchangeable particles with nearly the same limit.** Their order is then less certain, so five
+  fermions with limits from 196 to 200 take seven times as long as with 200 for all.
+- **Several wide particles in a bad order.** With no tighter limits, the file's order is used as it
+  is. With some, only so many orders are tried, and samples can mislead, so the best may be missed.
+  That's also how one more limit can slow a problem that already has some, which was seen to cost a
+  few times as much. It still helps to list last any particle that only some of the sums mention.
+- **Scalars that no single `allow` fixes.** Each of these is guessed, and costs a factor of its range:
+  a scalar that's in no `allow`, or whose weights there cancel; all but one of a scalar's copies; and
+  all but one of several scalars that are only fixed together, as by `allow: a + S + T` and
+  `allow: b + S - T`. Giving such a scalar a limit helps.
+- **Many scalars with several choices each.** Every combination of them is tried, even if a `forbid`
+  or a coupling with no scalar then drops it.
 
 The time grows as a power of the limit, with one factor for each unknown that has to be guessed. The
 catalog is held in memory until the search ends, so one that outgrows memory gets the run killed with
@@ -169,7 +182,9 @@ On four cores, from the fastest machine that was tried to the slowest:
 | examples/three-families.txt, with 18 charges | 7 | 1,358,387 | 14 to 33 s | 310 MB |
 | The same with the Higgs's lines above, on one machine | 7 | 954,197 | 34 s | 220 MB |
 | examples/wide-neutrinos.txt, on one machine | 100 | 8 | under 0.1 s | 2 MB |
-| The same | 300,000 | 8 | 5 s | 2 MB |
+| The same | 300,000 | 8 | 5 s | 7 MB |
+| The same with N listed first | 1000 | 8 | under 0.1 s | 3 MB |
+| The same with the Higgs's lines, and a scalar for `N + N + S` | 300 | 24 | 0.1 s | 3 MB |
 
 ## What's proved and what's tested
 
@@ -190,8 +205,9 @@ Stet's own libraries, such as its big integers. `stet prove --list-claims` lists
 - It's "nothing of any size" exactly when only zeros cancel the linear sums, however large the charges.
 - Otherwise no assignment is missing. If charges within their limits cancel every sum, meet every coupling
   and aren't all zero, then a common factor and swaps turn them into a listed assignment. This covers
-  the linear solver, the bounds, the polynomials and their roots, the test of the couplings, the move
-  to wider integers and the split among the cores.
+  the linear solver, the bounds, the polynomials and their roots, the test of the couplings, the
+  charges that are worked out for scalars, whichever order is chosen, the move to wider integers and
+  the split among the cores.
 - A common factor and swaps never change whether the couplings are met.
 
 **Checked on every run,** before anything is printed:
@@ -205,12 +221,13 @@ The program stops if the check fails. It's proved that a catalog which passes ke
 however large the numbers.
 
 **Only tested:**
-- Reading the file's text into particles, terms and limits, and so refusing a scalar in a sum.
+- Reading the file's text into particles, terms and limits, and so matching the spellings of names, and
+  refusing scientific notation or a scalar in a sum.
 - The options, the exit codes and printing, including the limits that the heading names.
 - That a run finishes: the search ends, and neither it nor the check stops the program.
 - Speed and memory, including that the last unknown is found as a root and that dropped assignments
-  aren't kept. A particle's limit shortens the searches that are tested, but it can make others much
-  slower, as REVIEWS.md shows.
+  aren't kept. Random problems test that a particle's limit adds little to a search's steps, that a
+  wide particle may be listed anywhere among tight ones, and that fixed scalars aren't guessed.
 - The order of the columns, and of assignments that have the same size.
 
 The tests write out random problems, and compare the printed table with a model that tries every

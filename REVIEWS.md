@@ -1,5 +1,8 @@
 # Reviews
 
+The first review's bug, and points 1, 2, 7 and 8, have since been mended. README.md says which searches
+can still be slow.
+
 ## 2027-01-08, of 73e16d5
 
 One bug, in speed. No wrong answer or panic was seen.
