@@ -31,12 +31,6 @@ pub fn solutions<N: Whole>(allows: [Allow<N>], charges: [N]) -> List<N>? {
 
   var common: List<N>? = none
   for each in allows {
-    invariant if common is some(multiples) {
-      every x: Multiple {
-        if are_met(allows, worths(charges), x.value) { includes(multiples, x.value) }
-      }
-    }
-
     var own = roots(each.totals(charges)) else continue
     if common is some(earlier) {
       own.retain(x => earlier.any(y => not x.is_below(y) and not y.is_below(x)))

@@ -191,7 +191,6 @@ inline fn Walk.try_allowed(edit self, problem: Problem, stages: [Stage<N>], low:
     covers_range(@found, problem, stages, start, low.worth(), high.worth())
   }
 
-  proof first_steps(problem, stages, start)
   if stages[0].allows.is_empty() { return @try_multiples(problem, stages, low, high) }
   allowed = allow.solutions(stages[0].allows, @charges)
     else return @try_multiples(problem, stages, low, high)

@@ -62,7 +62,6 @@ proof fn one_more_leg<N: Whole>(
   claim along.is_covered(along.legs[..done + 1], charges, longer)
 
   (earlier, leg) = (along.legs[..done], along.legs[done])
-  prove along.legs[..done + 1][..done] == earlier
   prove every x: Multiple {
     every sum: Multiple {
       if can_total(
@@ -88,7 +87,6 @@ proof fn one_more_leg<N: Whole>(
       }
     } by {
       rest = Multiple { value: sum.value - leg.weight.value() * charge }
-      prove any total in totals { total.after(x.value) == rest.value }
       shifts_with(
         longer,
         totals,

@@ -270,8 +270,6 @@ proof fn allows_are_settled<N: Whole>(
 
   next = moved(start, multiple, values(basis[k]))
   prove every each in planned[k].allows { each.is_met(start, multiple) } by {
-    prove is_fitting(each, problem, basis, k)
-    prove coupling.can_total(each.legs, problem.particle_at, answer.entries, 0)
     already_met(each.legs, problem.particle_at, basis[k + 1..], next, answer.entries)
   }
 }
