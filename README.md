@@ -66,7 +66,8 @@ particle N copies 3
 ```
 
 The problem's limit is still needed and still bounds every charge, and it's the only one that
-`--limit` replaces. The heading names each particle whose own limit is below it.
+`--limit` replaces. The heading names each particle whose own limit is below it. A particle's limit
+that isn't below it changes neither the answer nor the speed.
 
 A limit doesn't change which particles are interchangeable. An assignment is listed once if any of
 its swaps is within the limits, and is printed in an order that is:
