@@ -38,6 +38,23 @@ test "a comment doesn't hide the sum on the next line" with scenarios {
   })
 }
 
+test "a file may have a byte-order mark, mixed line breaks and none at its end" with scenarios {
+  problem =
+    "\u{feff}particle x copies 2 # legs\rparticle z\r\nsum squares: x - z # right angle\rforbid: x"
+  catalog = """
+    4 assignments with charges from -5 to 5:
+    size  x.1  x.2   z
+       5    4   -3  -5
+       5    4   -3   5
+       5    4    3  -5
+       5    4    3   5
+    """
+  with_tool(() => {
+    write_file("in/triangles.txt", problem)
+    expect run_command("in/triangles.txt -l 5") == printed(catalog)
+  })
+}
+
 test "an empty search is empty only within the limit" with scenarios {
   problem = "particle a\nparticle b multiplicity 10\nsum charges"
   with_tool(() => {
@@ -254,6 +271,45 @@ test "an empty search names a particle's limit, unless every size is ruled out" 
   })
 }
 
+test "interchangeable particles may have equal limits with another between them" with scenarios {
+  problem = """
+    limit 4
+    particle a limit 1
+    particle b
+    particle c limit 1
+    particle d limit 3
+    sum charges
+    sum cubes
+    """
+  catalog = """
+    4 assignments with charges from -4 to 4 (a from -1 to 1, c from -1 to 1, d from -3 to 3):
+    size   a   b   c   d
+       1   1   0   0  -1
+       1   1   1  -1  -1
+       2   1   2  -1  -2
+       3   1   3  -1  -3
+    """
+  with_tool(() => { expect run_command("-", input: problem) == printed(catalog) })
+}
+
+test "the largest charges fit beside a tight limit, and widen the columns" with scenarios {
+  problem = """
+    limit 9223372036854775807
+    particle a
+    particle b
+    particle c limit 1
+    sum charges: a + b
+    sum charges: a - 9223372036854775807 c
+    sum cubes: a + b
+    """
+  catalog = """
+    1 assignment with charges from -9223372036854775807 to 9223372036854775807 (c from -1 to 1):
+                    size                     a                     b                     c
+     9223372036854775807   9223372036854775807  -9223372036854775807                     1
+    """
+  with_tool(() => { expect run_command("-", input: problem) == printed(catalog) })
+}
+
 test "neutrinos may range widely while three families stay small" with scenarios {
   problem = """
     limit 100
@@ -372,6 +428,57 @@ test "scalars that couplings fix don't slow a wide search" with scenarios {
   with_tool(() => { expect run_command("-", input: problem) == printed(catalog) })
 }
 
+test "a scalar may be fixed by another that's listed below it" with scenarios {
+  problem = """
+    limit 6
+    scalar T
+    scalar S
+    particle a copies 2 limit 2
+    sum charges: a
+    allow: T - 3/2 S
+    allow: S + a + a
+    """
+  catalog = """
+    2 assignments with charges from -6 to 6 (a from -2 to 2):
+    size   T   S  a.1  a.2
+       1   0   0    1   -1
+       3   3   2    1   -1
+    """
+  with_tool(() => { expect run_command("-", input: problem) == printed(catalog) })
+}
+
+test "two scalars may be fixed only together" with scenarios {
+  problem = """
+    limit 6
+    particle a
+    particle b multiplicity 2
+    scalar S
+    scalar T
+    sum charges
+    allow: a + S + T
+    allow: b + S - T
+    """
+  catalog = """
+    1 assignment with charges from -6 to 6:
+    size   a   b   S   T
+       4   4  -2  -1  -3
+    """
+  with_tool(() => { expect run_command("-", input: problem) == printed(catalog) })
+}
+
+test "either copy of a scalar may meet an allow" with scenarios {
+  problem = "limit 2\nscalar S copies 2\nparticle a limit 1\nallow: 2 a + S\nforbid: S\n"
+  catalog = """
+    4 assignments with charges from -2 to 2 (a from -1 to 1):
+    size  S.1  S.2   a
+       2    2   -1  -1
+       2    2    1  -1
+       2    2   -2   1
+       2    2    2  -1
+    """
+  with_tool(() => { expect run_command("-", input: problem) == printed(catalog) })
+}
+
 test "a particle's limit has to be 1 or more, and given once" with scenarios {
   with_tool(() => {
     expect run_command("-", input: "limit 4\nparticle a limit 0\n")
@@ -432,6 +539,13 @@ test "names may have bars and subscripts, however they're typed" with scenarios 
   with_tool(() => { expect run_command("-", input: problem) == printed(catalog) })
 }
 
+test "a name can't be listed again in another spelling" with scenarios {
+  with_tool(() => {
+    expect run_command("-", input: "limit 2\nparticle \u{16b}\nscalar u\u{304}\nsum charges\n")
+      == refused(1, "line 3, column 8: there's already a particle named u\u{304}")
+  })
+}
+
 test "a name that runs into another character is refused as a name" with scenarios {
   with_tool(() => {
     expect run_command("-", input: "limit 2\nparticle e^c\nparticle u\nsum charges\n")
@@ -447,6 +561,7 @@ test "each kind of failure has its message and its exit code" with scenarios {
     expect run_command("-", input: "\nlimit 0")
       == refused(1, "line 2, column 7: expected 1 or more")
     expect run_command("x") == refused(2, "\"x\": no such file or folder")
+    expect run_command("missing.txt") == refused(2, "\"missing.txt\": no such file or folder")
     expect run_command("triangles --limit 0").exit_code == 2
   })
 }
