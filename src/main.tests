@@ -3,6 +3,30 @@ import server/scenarios { CommandResult, run_command, write_file }
 
 const triangles = "limit 13\nparticle leg copies 2\nparticle χ\nsum squares: leg - χ\n"
 
+const standard_model_sums = """
+  sum charges: Q + u + d
+  sum charges: Q + L
+  sum charges: 1/36 Q + 4/9 u + 1/9 d + 1/4 L + e
+  sum charges
+  sum squares: 1/6 Q - 2/3 u + 1/3 d - 1/2 L + e
+  sum cubes
+  """
+
+// Each test that uses these adds its own neutrinos.
+const three_tight_families = """
+  particle Q multiplicity 6 copies 3 limit 1
+  particle u multiplicity 3 copies 3 limit 1
+  particle d multiplicity 3 copies 3 limit 1
+  particle L multiplicity 2 copies 3 limit 1
+  particle e copies 3 limit 1
+  """
+
+const higgs_couplings = """
+  allow: Q + u + H
+  allow: Q + d - H
+  allow: L + e - H
+  """
+
 fn with_tool(scene: fn()) {
   scenarios.run(main, autostart: false, files: [("triangles", triangles)], scene)
 }
@@ -128,15 +152,8 @@ test "a Higgs takes the charge that its couplings allow" with scenarios {
     particle e
     particle N
     scalar H
-    sum charges: Q + u + d
-    sum charges: Q + L
-    sum charges: 1/36 Q + 4/9 u + 1/9 d + 1/4 L + e
-    sum charges
-    sum squares: 1/6 Q - 2/3 u + 1/3 d - 1/2 L + e
-    sum cubes
-    allow: Q + u + H
-    allow: Q + d - H
-    allow: L + e - H
+    {standard_model_sums}
+    {higgs_couplings}
     forbid: N + N
     """
   catalog = """
@@ -212,12 +229,7 @@ test "a particle's limit drops the assignments beyond it" with scenarios {
     particle L multiplicity 2
     particle e limit 3
     particle N
-    sum charges: Q + u + d
-    sum charges: Q + L
-    sum charges: 1/36 Q + 4/9 u + 1/9 d + 1/4 L + e
-    sum charges
-    sum squares: 1/6 Q - 2/3 u + 1/3 d - 1/2 L + e
-    sum cubes
+    {standard_model_sums}
     """
   catalog = """
     3 assignments with charges from -4 to 4 (e from -3 to 3):
@@ -313,18 +325,9 @@ test "the largest charges fit beside a tight limit, and widen the columns" with 
 test "neutrinos may range widely while three families stay small" with scenarios {
   problem = """
     limit 100
-    particle Q multiplicity 6 copies 3 limit 1
-    particle u multiplicity 3 copies 3 limit 1
-    particle d multiplicity 3 copies 3 limit 1
-    particle L multiplicity 2 copies 3 limit 1
-    particle e copies 3 limit 1
+    {three_tight_families}
     particle N copies 3
-    sum charges: Q + u + d
-    sum charges: Q + L
-    sum charges: 1/36 Q + 4/9 u + 1/9 d + 1/4 L + e
-    sum charges
-    sum squares: 1/6 Q - 2/3 u + 1/3 d - 1/2 L + e
-    sum cubes
+    {standard_model_sums}
     forbid: N + N
     """
   catalog = """
@@ -346,17 +349,8 @@ test "wide neutrinos are as quick when they're listed first" with scenarios {
   problem = """
     limit 1000
     particle N copies 3
-    particle Q multiplicity 6 copies 3 limit 1
-    particle u multiplicity 3 copies 3 limit 1
-    particle d multiplicity 3 copies 3 limit 1
-    particle L multiplicity 2 copies 3 limit 1
-    particle e copies 3 limit 1
-    sum charges: Q + u + d
-    sum charges: Q + L
-    sum charges: 1/36 Q + 4/9 u + 1/9 d + 1/4 L + e
-    sum charges
-    sum squares: 1/6 Q - 2/3 u + 1/3 d - 1/2 L + e
-    sum cubes
+    {three_tight_families}
+    {standard_model_sums}
     forbid: N + N
     """
   catalog = """
@@ -377,23 +371,12 @@ test "wide neutrinos are as quick when they're listed first" with scenarios {
 test "scalars that couplings fix don't slow a wide search" with scenarios {
   problem = """
     limit 300
-    particle Q multiplicity 6 copies 3 limit 1
-    particle u multiplicity 3 copies 3 limit 1
-    particle d multiplicity 3 copies 3 limit 1
-    particle L multiplicity 2 copies 3 limit 1
-    particle e copies 3 limit 1
+    {three_tight_families}
     particle N copies 3
     scalar H
     scalar S
-    sum charges: Q + u + d
-    sum charges: Q + L
-    sum charges: 1/36 Q + 4/9 u + 1/9 d + 1/4 L + e
-    sum charges
-    sum squares: 1/6 Q - 2/3 u + 1/3 d - 1/2 L + e
-    sum cubes
-    allow: Q + u + H
-    allow: Q + d - H
-    allow: L + e - H
+    {standard_model_sums}
+    {higgs_couplings}
     allow: N + N + S
     forbid: N + N
     """
