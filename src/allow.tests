@@ -1,9 +1,8 @@
-import big { Integer }
+import ./samples { legs_of }
 
 // Each term is a weight and a particle. Particle 0 has two copies, and only particle 1 moves.
 fn along(terms: [(Int, Size)]) -> Allow<Int> {
-  legs = terms.map(((weight, particle)) => Leg { particle, weight: Integer.from_int(weight) })
-  Allow { legs, particle_at: [0, 0, 1], steps: [0, 0, 1] }
+  Allow { legs: legs_of(terms), particle_at: [0, 0, 1], steps: [0, 0, 1] }
 }
 
 fn solved(allows: [Allow<Int>]) -> List<Int>? {

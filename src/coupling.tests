@@ -1,6 +1,8 @@
+import ./samples { legs_of }
+
 // Each term is a weight and a particle. An `allow` and a `forbid` of them have to disagree.
 fn is_allowed(terms: [(Int, Size)], particle_at: [Int], charges: [Int]) -> Bool {
-  legs = terms.map(((weight, particle)) => Leg { particle, weight: Integer.from_int(weight) })
+  legs = legs_of(terms)
   is_accepted = Coupling { rule: :allow, legs }.accepts(particle_at, charges)
   expect Coupling { rule: :forbid, legs }.accepts(particle_at, charges) != is_accepted
   is_accepted

@@ -1,6 +1,5 @@
-import big { Integer }
-import ./coupling { Coupling, Leg }
-import ./samples { coupling_of, fermions, sum_of }
+import ./coupling { Coupling }
+import ./samples { coupling_of, fermions, legs_of, sum_of }
 
 const every_feature = """
   # A comment.
@@ -124,13 +123,10 @@ test "a mistake with a scalar is reported where it is" {
 
 test "a coupling may repeat a name, and doesn't count multiplicity" {
   text = "particle a multiplicity 5\nscalar H\nallow: -1/2 a + H - 2/3 a\nforbid:H"
-  leg = [(0, -3), (1, 6), (0, -4), (1, 1)].map(((particle, weight)) => Leg {
-    particle,
-    weight: Integer.from_int(weight),
-  })
-
-  expect read_problem(text, 1).couplings
-    == [Coupling { rule: :allow, legs: leg[..3] }, Coupling { rule: :forbid, legs: leg[3..] }]
+  expect read_problem(text, 1).couplings == [
+    Coupling { rule: :allow, legs: legs_of([(-3, 0), (6, 1), (-4, 0)]) },
+    Coupling { rule: :forbid, legs: legs_of([(1, 1)]) },
+  ]
 }
 
 test "a mistake in a coupling is reported where it is" {

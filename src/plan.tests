@@ -1,11 +1,10 @@
 import ./lattice
 import ./parse
 import ./problem { Particle }
-import ./samples { sum_of }
+import ./samples { abc, sum_of }
 
 test "a sum is solved as soon as its charges are settled" {
-  problem =
-    parse.read_problem("particle a\nparticle b\nparticle c\nsum cubes\nsum squares: a - b", 5)
+  problem = abc(["cubes", "squares: a - b"], 5)
   planned = stages<Int>(problem, lattice.kernel([], 3))
   expect planned.map(stage => stage.equations.map(each => each.power)) == [[], [:squares], [:cubes]]
 }

@@ -1,19 +1,11 @@
 import random
 import ./parse
 import ./problem { Particle }
-import ./samples { coupling_of, fermions, sum_of }
+import ./samples { abc, coupling_of, fermions, sum_of }
 
 fn listed(problem: Problem) -> List<List<Int>> {
   :searched(entries) = solve(problem) else panic("the linear sums leave some freedom")
   entries.map(entry => entry.charges)
-}
-
-// A problem about the particles a, b and c.
-fn abc(sums: [Str], limit: Int) -> Problem {
-  parse.read_problem(
-    "particle a\nparticle b\nparticle c\n" + sums.map(sum => "sum {sum}").join("\n"),
-    limit,
-  )
 }
 
 test "the smallest five charges with no opposite pair need a 9" {
