@@ -1,6 +1,7 @@
 #!/bin/sh
-# Runs the built program, $PROGRAM, on problems that a particle's limit mustn't slow down.
+# Runs the built program, $PROGRAM, to time it on problems in which particles have their own limits.
 set -eu
+examples=$(dirname "$0")/../examples
 
 # Runs `problem` without its particles' limits, and then with them. Fails if that takes over three
 # times as long, with two seconds more for a busy machine.
@@ -13,6 +14,17 @@ expect_as_quick() {
     { echo "this failed, or took over $allowed s:"; cat problem; exit 1; }
 }
 
+# Fails unless a file with three tight families has `count` assignments at this limit, within 20 s.
+expect_in_reach() {
+  file=$1 limit=$2 count=$3
+  tight='(Q from -1 to 1, u from -1 to 1, d from -1 to 1, L from -1 to 1, e from -1 to 1)'
+  timeout 20 "$PROGRAM" "$file" --limit "$limit" > out ||
+    { echo "$file failed, or took over 20 s"; exit 1; }
+  [ "$(head -n 1 out)" = "$count assignments with charges from -$limit to $limit $tight:" ] ||
+    { echo "expected $count assignments for $file, not:"; head out; exit 1; }
+}
+
+# A loose limit on one particle doesn't slow a search.
 cat > problem <<END
 limit 300
 particle a multiplicity 2 copies 3
@@ -53,3 +65,17 @@ END
   awk -v limit=$limit 'NR > 2 && -limit <= $5 && $5 <= limit { $1 = $1; print }' all > expected
   awk 'NR > 2 { $1 = $1; print }' out | cmp expected -
 done
+
+# Tight limits put a wide range within reach, whether the wide particle is listed last or first.
+{ echo 'particle N copies 3'; grep -v '^particle N' "$examples/wide-neutrinos.txt"; } > wide-first
+expect_in_reach "$examples/wide-neutrinos.txt" 100 8
+expect_in_reach wide-first 100 8
+
+# So they do with scalars that couplings fix, even if those are listed first.
+{
+  printf 'scalar S\nscalar H\n'
+  cat wide-first
+  grep '^allow' "$examples/higgs.txt"
+  echo 'allow: N + N + S'
+} > with-scalars
+expect_in_reach with-scalars 3000 24

@@ -27,24 +27,6 @@ if grep -q '^ *6  *1  *-4 ' out; then echo "hypercharge should be forbidden"; ex
 "$PROGRAM" "$examples/chiral.txt" --limit 300 | awk 'NR > 2 { $1 = $1; print }' > out
 [ -s out ] && cmp sifted out || { echo "the chiral sets differ from the sifted ones"; exit 1; }
 
-# Tight limits put a wide range within reach, whether the wide particle is listed last or first.
-{ echo 'particle N copies 3'; grep -v '^particle N' "$examples/wide-neutrinos.txt"; } > wide-first
-tight='(Q from -1 to 1, u from -1 to 1, d from -1 to 1, L from -1 to 1, e from -1 to 1)'
-for file in "$examples/wide-neutrinos.txt" wide-first; do
-  timeout 20 "$PROGRAM" "$file" > out || { echo "$file failed, or took over 20 s"; exit 1; }
-  expect_line "8 assignments with charges from -100 to 100 $tight:"
-done
-
-# So they do with scalars that couplings fix, even if those are listed first.
-{
-  printf 'scalar S\nscalar H\n'
-  cat wide-first
-  grep '^allow' "$examples/higgs.txt"
-  echo 'allow: N + N + S'
-} > with-scalars
-timeout 20 "$PROGRAM" with-scalars -l 3000 > out || { echo "the scalars failed, or took 20 s"; exit 1; }
-expect_line "24 assignments with charges from -3000 to 3000 $tight:"
-
 # A limit on one of five interchangeable fermions keeps just the assignments with a charge that small.
 count=$("$PROGRAM" "$examples/five-fermions.txt" --limit 200 | awk 'NR > 2 {
   for (i = 2; i <= NF; i++) if (-20 <= $i && $i <= 20) { kept++; next }
