@@ -32,9 +32,9 @@ pub fn estimate(problem: Problem, basis: [Vector], size: Int) -> Estimate {
 fn estimate_in<N: Whole>(problem: Problem, basis: [Vector], size: Int, slowness: F64) -> Estimate {
   proved require span.have_width(basis, problem.width())
 
-  depth = basis.size - problem.particle_at.count(index => problem.particles[index].is_scalar)
+  depth = basis.size - problem.positions().count(i => problem.is_scalar_at(i))
   stages = plan.stages<N>(problem, basis)
-  origin = Walk<N> { charges: List.filled(problem.width(), N.exactly(0)), found: [] }
+  origin = walk_at_origin<N>(problem)
   var rng = random.new(0), sample = List<Sampled<N>>(), work = Work {}, first_choices = 1.0
   for done, stage in stages[..depth] {
     // Zeros cancel every sum, so the origin may lead to most of the work, however rare it is.

@@ -142,10 +142,8 @@ fn move_together(problem: Problem, a: Int, b: Int) -> Bool {
 
 // Returns the first position of each run that moves together, leaving out the scalars.
 fn run_starts(problem: Problem) -> List<Int> {
-  positions = List.filled_by(problem.width(), i => i)
-  positions.filter(
-    i => not is_scalar(problem, i) and (i == 0 or not move_together(problem, i - 1, i))
-  )
+  problem.positions()
+    .filter(i => not problem.is_scalar_at(i) and (i == 0 or not move_together(problem, i - 1, i)))
 }
 
 // Moves a position to the far side of another, each with all that move together with it.
@@ -164,30 +162,24 @@ fn moved(problem: Problem, order: [Int], position: Int, other: Int) -> List<Int>
   })
 }
 
-fn is_scalar(problem: Problem, position: Int) -> Bool {
-  problem.particles[problem.particle_at[position]].is_scalar
-}
-
 // The positions' own order, but for the scalars. They're in no sum, so they come last.
 fn listed_order(problem: Problem) -> List<Int> {
   claim is_order(result, problem.width())
 
   turns = turns_of(problem)
-  List
-    .filled_by(problem.width(), i => i)
-    .sorted_by(
-      i => (
-        turns[problem.particle_at[i]],
-        if is_scalar(problem, i) { problem.limits[i] } else { 0 },
-      )
+  problem.positions().sorted_by(
+    i => (
+      turns[problem.particle_at[i]],
+      if problem.is_scalar_at(i) { problem.limits[i] } else { 0 },
     )
+  )
 }
 
 // Puts lower limits first, so that narrow ranges are guessed and wide ones are solved for.
 fn tight_first(problem: Problem, order: [Int]) -> List<Int> {
   claim is_permutation(result, order)
 
-  order.sorted_by(i => if is_scalar(problem, i) { (true, 0) } else { (false, problem.limits[i]) })
+  order.sorted_by(i => if problem.is_scalar_at(i) { (true, 0) } else { (false, problem.limits[i]) })
 }
 
 // Puts lower limits first only among positions that are in the same sums of squares and cubes.
@@ -199,7 +191,7 @@ fn tight_first_in_sums(problem: Problem, listed: [Int]) -> List<Int> {
     for j in i + 1..order.size {
       (a, b) = (order[i], order[j])
       if (problem.limits[b], b) < (problem.limits[a], a)
-          and not is_scalar(problem, b)
+          and not problem.is_scalar_at(b)
           and share_equations(problem, a, b) {
         order.swap(i, j)
       }

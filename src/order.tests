@@ -59,15 +59,14 @@ test "every order that may be tried finds the same assignments" (seed: u32) {
   for start in [listed, tight_first(problem, listed), tight_first_in_sums(problem, listed)] {
     var order = copy start
     for _ in 0..3 {
-      expect found_in(problem, order) == expected and is_scalar(problem, order[order.size - 1])
+      expect found_in(problem, order) == expected and problem.is_scalar_at(order[order.size - 1])
       order = moved(problem, order, runs[rng.below(runs.size)], runs[rng.below(runs.size)])
     }
   }
 }
 
 fn found_in(problem: Problem, order: [Int]) -> List<List<Int>> {
-  rows = problem.sums.filter(sum => sum.power == :charges).map(sum => sum.coefficients)
-  basis = lattice.kernel_in_order(rows, order)
+  basis = lattice.kernel_in_order(problem.linear_rows(), order)
   expect search.estimate(problem, basis, min_sample).duration >= 0.0
   search.assignments(problem, basis).sorted()
 }

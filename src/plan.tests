@@ -11,7 +11,7 @@ test "a sum is solved as soon as its charges are settled" {
 
 test "a charge that a linear sum fixes bounds the stage that fixes it" {
   problem = parse.read_problem("particle a\nparticle b\nsum charges: 3 a + b", 5)
-  [stage] = stages<Int>(problem, lattice.kernel([problem.sums[0].coefficients], 2))
+  [stage] = stages<Int>(problem, lattice.kernel(problem.linear_rows(), 2))
     else panic("one direction is left")
   expect stage.bounds.has(Bound { inequality: :not_below_limit(1, 2), limit: 5, slope: -3 })
 }

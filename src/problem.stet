@@ -290,3 +290,19 @@ pub fn Problem.couplings_accept(self, charges: [Int]) -> Bool {
 
 // The number of unknown charges.
 pub fn Problem.width(self) -> Size { @groups.size }
+
+// Each position, in order.
+pub fn Problem.positions(self) -> List<Int> {
+  claim result == range_list(0, @width())
+
+  List.filled_by(@width(), i => i)
+}
+
+pub fn Problem.is_scalar_at(self, position: Int) -> Bool {
+  @particles[@particle_at[position]].is_scalar
+}
+
+// The coefficients of each sum of charges.
+pub fn Problem.linear_rows(self) -> List<List<Integer>> {
+  @sums.filter(sum => sum.power == :charges).map(sum => sum.coefficients)
+}

@@ -50,8 +50,7 @@ fn search_in<N: Whole>(problem: Problem, basis: [Vector]) -> List<List<Int>> {
   claim if succeeds { has_every_answer(result, problem, basis) }
 
   stages = plan.stages<N>(problem, basis)
-  origin = Walk<N> { charges: List.filled(problem.width(), N.exactly(0)), found: [] }
-  prove worths(origin.charges) == span.origin(problem.width())
+  origin = walk_at_origin<N>(problem)
   (low, high) = origin.multiples(stages)
   found = origin.search_on_all_cores(problem, stages, low, high)
   proof whole_range_is_enough(
@@ -67,6 +66,12 @@ fn search_in<N: Whole>(problem: Problem, basis: [Vector]) -> List<List<Int>> {
 
 // `charges` is the total of the multiples that have been chosen so far.
 type Walk<N: Whole> { charges: List<N>, found: List<List<Int>> }
+
+fn walk_at_origin<N: Whole>(problem: Problem) -> Walk<N> {
+  claim worths(result.charges) == span.origin(problem.width())
+
+  Walk { charges: List.filled(problem.width(), N.exactly(0)), found: [] }
+}
 
 // The walk is back where it was, and has kept all that it had found.
 spec fn Walk.has_returned(self, before: Walk<N>) -> Bool {

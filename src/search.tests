@@ -29,7 +29,7 @@ fn Walk.count_steps(edit self, stages: [Stage<N>], low: N, high: N, most: Int) -
 fn steps_along(problem: Problem, basis: [Vector], most: Int) -> Int {
   if basis.is_empty() { return 0 }
   stages = plan.stages<i128>(problem, basis)
-  var walk = Walk<i128> { charges: List.filled(problem.width(), i128(0)), found: [] }
+  var walk = walk_at_origin<i128>(problem)
   (low, high) = walk.multiples(stages)
   length = (high - low) / pieces + 1
   var loads = [0; 4], first = low
@@ -42,20 +42,16 @@ fn steps_along(problem: Problem, basis: [Vector], most: Int) -> Int {
   4 * (loads.max() else 0)
 }
 
-fn linear_rows(problem: Problem) -> List<Vector> {
-  problem.sums.filter(sum => sum.power == :charges).map(sum => sum.coefficients)
-}
-
 // The steps that the program takes, in the order that it chooses.
 fn steps_taken(text: Str, limit: Int, most: Int) -> Int {
   problem = parse.read_problem(text, limit)
-  steps_along(problem, order.basis_for(problem, linear_rows(problem)), most)
+  steps_along(problem, order.basis_for(problem, problem.linear_rows()), most)
 }
 
 // The steps that it would take if it settled the charges just as they're listed.
 fn steps_as_listed(text: Str, limit: Int, most: Int) -> Int {
   problem = parse.read_problem(text, limit)
-  steps_along(problem, lattice.kernel(linear_rows(problem), problem.width()), most)
+  steps_along(problem, lattice.kernel(problem.linear_rows(), problem.width()), most)
 }
 
 // Their multiplicities differ, so none is interchangeable with another.
@@ -119,7 +115,7 @@ test "a search with tight limits is about as short wherever the wide particle is
 
 fn estimated(text: Str, limit: Int) -> F64 {
   problem = parse.read_problem(text, limit)
-  basis = lattice.kernel(linear_rows(problem), problem.width())
+  basis = lattice.kernel(problem.linear_rows(), problem.width())
   estimate(problem, basis, 2000).duration * typical_cores
 }
 

@@ -31,7 +31,7 @@ pub fn solve(problem: Problem) -> Outcome {
   claim if result is :searched(entries) { catalog.is_sound(problem, entries) }
   claim if result is :searched(entries) { catalog.is_complete(problem, entries) }
 
-  rows = problem.sums.filter(sum => sum.power == :charges).map(sum => sum.coefficients)
+  rows = problem.linear_rows()
   basis = order.basis_for(problem, rows)
   proof empty_if_forced(problem, rows, basis)
   if basis.is_empty() { return :ruled_out }

@@ -34,7 +34,7 @@ test "couplings that contradict each other don't rule everything out" {
 
 test "the search itself keeps nothing that a coupling drops" {
   problem = fermions(5, 9, [coupling_of(:forbid, [0, 0])])
-  basis = lattice.kernel([problem.sums[0].coefficients], 5)
+  basis = lattice.kernel(problem.linear_rows(), 5)
   expect search.assignments(problem, basis) == [[9, 5, 1, -7, -8]]
 }
 
