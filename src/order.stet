@@ -4,6 +4,7 @@ import big { Integer }
 import ./coupling { Coupling }
 import ./lattice { Vector, generates }
 import ./problem { Problem }
+import ./runs { are_twins, starts_run }
 import ./search { Estimate }
 import ./span
 
@@ -121,10 +122,10 @@ fn next_order(problem: Problem, trials: [Trial], best: Trial) -> (List<Int>, F64
     return none
   }
 
-  runs = run_starts(problem)
-  for run in runs {
-    for other in runs {
-      order = moved(problem, best.order, run, other)
+  starts = run_starts(problem)
+  for start in starts {
+    for other in starts {
+      order = moved(problem, best.order, start, other)
       if is_untried(trials, order) { return (order, margin_for_moves) }
     }
   }
@@ -134,30 +135,25 @@ fn next_order(problem: Problem, trials: [Trial], best: Trial) -> (List<Int>, F64
 
 fn is_untried(trials: [Trial], order: [Int]) -> Bool { trials.all(trial => trial.order != order) }
 
-// Interchangeable positions that have the same limit have to keep their order, since each is
-// bounded from above only by the one before it. So they move together.
-fn move_together(problem: Problem, a: Int, b: Int) -> Bool {
-  problem.groups[a] == problem.groups[b] and problem.limits[a] == problem.limits[b]
-}
-
-// Returns the first position of each run that moves together, leaving out the scalars.
+// Returns the first position of each run, leaving out the scalars.
 fn run_starts(problem: Problem) -> List<Int> {
-  problem.positions()
-    .filter(i => not problem.is_scalar_at(i) and (i == 0 or not move_together(problem, i - 1, i)))
+  problem.positions().filter(i => starts_run(problem, i) and not problem.is_scalar_at(i))
 }
 
-// Moves a position to the far side of another, each with all that move together with it.
+// Moves a position to the far side of another, each with all its twins. A run has to keep its
+// order, or a stage would have no upper bound. Twins in other runs needn't come too, but they do,
+// since the sums and the limits give no reason to settle one sooner than another.
 fn moved(problem: Problem, order: [Int], position: Int, other: Int) -> List<Int> {
   claim is_permutation(result, order)
 
   (some(from), some(first), some(last)) = (
     order.find(position),
-    order.find_where(i => move_together(problem, i, other)),
-    order.find_last_where(i => move_together(problem, i, other)),
+    order.find_where(i => are_twins(problem, i, other)),
+    order.find_last_where(i => are_twins(problem, i, other)),
   ) else panic("each position has a place")
   ahead = Set.of(order[..if from < first { last + 1 } else { first }])
   order.sorted_by(i => {
-    if move_together(problem, i, position) { return 1 }
+    if are_twins(problem, i, position) { return 1 }
     if ahead.has(i) { 0 } else { 2 }
   })
 }

@@ -36,6 +36,12 @@ test "a particle moves past another with all its copies" {
   expect moved(problem, listed_order(problem), position, other) == [3, 4, 0, 1, 2]
 }
 
+test "twins move together, even if they're in different runs" {
+  text = "particle a limit 1\nparticle b\nparticle c limit 1\nparticle d multiplicity 2"
+  problem = parse.read_problem(text, 9)
+  expect moved(problem, problem.positions(), each(0, 2), 3) == [1, 3, 0, 2]
+}
+
 // Searches that are small enough for the model are too short to be given another order.
 test "every order that may be tried finds the same assignments" (seed: u32) {
   set_time_limit(120s)

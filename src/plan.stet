@@ -9,6 +9,7 @@ import ./catalog { is_answer }
 import ./coupling { Leg }
 import ./lattice { Vector }
 import ./problem { Power, Problem, Sum }
+import ./runs { end_of_run, is_run, starts_run }
 import ./span { Multiple, Point, have_width, moved, spans, values }
 import ./standard
 import ./whole { Overflow, Whole, worths }
@@ -286,11 +287,11 @@ fn inequalities(problem: Problem) -> List<Inequality> {
   claim every inequality in result { inequality.suits(problem) }
 
   var all = List<Inequality>()
-  for i, group in problem.groups {
+  for i in 0..problem.width() {
     invariant every inequality in all { inequality.suits(problem) }
 
-    // Neighbors in a group are sure to descend only if they have the same limit.
-    is_first = i == group.start or problem.limits[i - 1] != problem.limits[i]
+    // Charges are sure to descend only within a run.
+    is_first = starts_run(problem, i)
     all.push(if is_first { :not_above_limit(i) } else { :not_above_previous(i, i + 1) })
     all.push(:not_below_limit(i, i + 1))
 
@@ -306,19 +307,6 @@ fn inequalities(problem: Problem) -> List<Inequality> {
   // Without this, the assignment's negative would start with a larger charge.
   if problem.width() > 0 { all.push(:total_not_negative(0, end_of_run(problem, 0) - 1)) }
   all
-}
-
-// Returns the first position from `start` on that has another group or another limit.
-fn end_of_run(problem: Problem, start: Size) -> Size {
-  proved require start < problem.width()
-  claim is_run(problem, start, result)
-
-  var end = start + 1
-  while end < problem.groups[start].end and problem.limits[end] == problem.limits[start] {
-    end += 1
-  }
-
-  end
 }
 
 fn slope(inequality: Inequality, vector: Vector) -> Integer {

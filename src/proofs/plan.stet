@@ -11,13 +11,6 @@ spec fn Inequality.suits(self, problem: Problem) -> Bool {
   }
 }
 
-// The positions from `start` up to `end` have one group and one limit.
-spec fn is_run(problem: Problem, start: Int, end: Int) -> Bool {
-  0 <= start < end <= problem.width()
-    and end <= problem.groups[start].end
-    and every i in start..end { problem.limits[i] == problem.limits[start] }
-}
-
 proof fn necessary_if_suited(problem: Problem, inequality: Inequality) {
   require inequality.suits(problem)
   claim inequality.is_necessary(problem, inequality.limit_in(problem))
