@@ -1,14 +1,15 @@
-// Chooses the order in which the search settles the charges. That changes its speed, and never its
-// answer.
-import big { Integer }
-import ./coupling { Coupling }
+// Chooses the order in which the search settles the charges, by sampling a few orders' searches
+// within a budget. The order changes the search's speed, and never its answer.
+// src/scalar_order.stet gives the first order to try, and src/reorder.stet makes the others from
+// it.
 import ./lattice { Vector, generates }
-import ./problem { Problem }
-import ./runs { are_twins, starts_run }
+import ./problem { Problem, is_order }
+import ./reorder
+import ./scalar_order
 import ./search { Estimate }
 import ./span
 
-// Estimates are rough, so another order has to seem this much quicker than the listed one.
+// Estimates are rough, so another order has to seem this much quicker than the first one.
 const margin = 1.25
 
 // Moving one particle at a time gives many orders, some of which will seem quick by chance. They're
@@ -29,17 +30,17 @@ pub fn basis_for(problem: Problem, rows: [Vector]) -> List<Vector> {
   require every row in rows { row.size == problem.width() }
   claim is_basis(result, rows, problem.width())
 
-  listed = listed_order(problem)
+  first = scalar_order.scalars_last(problem)
   if problem.limits.all(limit => limit == problem.limit) {
-    return lattice.kernel_in_order(rows, listed)
+    return lattice.kernel_in_order(rows, first)
   }
 
-  var trials: List<Trial> = [Trial.new(problem, rows, listed, handicap: 1.0)]
+  var trials: List<Trial> = [Trial.new(problem, rows, first, handicap: 1.0)]
   loop {
     invariant every trial in trials { trial.fits(rows, problem.width()) }
 
     best = trials.find_min_by(trial => trial.estimate.duration * trial.handicap)
-      else panic("the listed order was tried")
+      else panic("the first order was tried")
     if next_order(problem, trials, trials[best]) is some((order, handicap)) {
       trials.push(Trial.new(problem, rows, order, handicap))
     } else if trials[best].deserves_larger_sample(trials) {
@@ -54,8 +55,6 @@ pub spec fn is_basis(vectors: [Vector], rows: [Vector], width: Int) -> Bool {
   generates(vectors, rows, width)
     and every vector in vectors { not span.is_origin(span.values(vector)) }
 }
-
-spec fn is_order(order: [Int], width: Int) -> Bool { is_permutation(order, range_list(0, width)) }
 
 // An order whose search has been sampled. Its duration counts for `handicap` times as much.
 // `effort` is all the steps that have been spent on it, of which `setup` went to its basis and its
@@ -111,8 +110,8 @@ fn next_order(problem: Problem, trials: [Trial], best: Trial) -> (List<Int>, F64
   // With hundreds of charges, finding another basis may take longer than the search.
   if best.setup >= best.estimate.duration { return none }
 
-  listed = trials[0].order
-  for order in [tight_first_in_sums(problem, listed), tight_first(problem, listed)] {
+  first = trials[0].order
+  for order in [reorder.tight_first_in_sums(problem, first), reorder.tight_first(problem, first)] {
     if is_untried(trials, order) { return (order, margin) }
   }
 
@@ -122,10 +121,10 @@ fn next_order(problem: Problem, trials: [Trial], best: Trial) -> (List<Int>, F64
     return none
   }
 
-  starts = run_starts(problem)
+  starts = reorder.run_starts(problem)
   for start in starts {
     for other in starts {
-      order = moved(problem, best.order, start, other)
+      order = reorder.moved_past(problem, best.order, start, other)
       if is_untried(trials, order) { return (order, margin_for_moves) }
     }
   }
@@ -134,113 +133,3 @@ fn next_order(problem: Problem, trials: [Trial], best: Trial) -> (List<Int>, F64
 }
 
 fn is_untried(trials: [Trial], order: [Int]) -> Bool { trials.all(trial => trial.order != order) }
-
-// Returns the first position of each run, leaving out the scalars.
-fn run_starts(problem: Problem) -> List<Int> {
-  problem.positions().filter(i => starts_run(problem, i) and not problem.is_scalar_at(i))
-}
-
-// Moves a position to the far side of another, each with all its twins. A run has to keep its
-// order, or a stage would have no upper bound. Twins in other runs needn't come too, but they do,
-// since the sums and the limits give no reason to settle one sooner than another.
-fn moved(problem: Problem, order: [Int], position: Int, other: Int) -> List<Int> {
-  claim is_permutation(result, order)
-
-  (some(from), some(first), some(last)) = (
-    order.find(position),
-    order.find_where(i => are_twins(problem, i, other)),
-    order.find_last_where(i => are_twins(problem, i, other)),
-  ) else panic("each position has a place")
-  ahead = Set.of(order[..if from < first { last + 1 } else { first }])
-  order.sorted_by(i => {
-    if are_twins(problem, i, position) { return 1 }
-    if ahead.has(i) { 0 } else { 2 }
-  })
-}
-
-// The positions' own order, but for the scalars. They're in no sum, so they come last.
-fn listed_order(problem: Problem) -> List<Int> {
-  claim is_order(result, problem.width())
-
-  turns = turns_of(problem)
-  problem.positions().sorted_by(
-    i => (
-      turns[problem.particle_at[i]],
-      if problem.is_scalar_at(i) { problem.limits[i] } else { 0 },
-    )
-  )
-}
-
-// Puts lower limits first, so that narrow ranges are guessed and wide ones are solved for.
-fn tight_first(problem: Problem, order: [Int]) -> List<Int> {
-  claim is_permutation(result, order)
-
-  order.sorted_by(i => if problem.is_scalar_at(i) { (true, 0) } else { (false, problem.limits[i]) })
-}
-
-// Puts lower limits first only among positions that are in the same sums of squares and cubes.
-fn tight_first_in_sums(problem: Problem, listed: [Int]) -> List<Int> {
-  claim is_permutation(result, listed)
-
-  var order = copy listed
-  for i in 0..order.size {
-    for j in i + 1..order.size {
-      (a, b) = (order[i], order[j])
-      if (problem.limits[b], b) < (problem.limits[a], a)
-          and not problem.is_scalar_at(b)
-          and share_equations(problem, a, b) {
-        order.swap(i, j)
-      }
-    }
-  }
-
-  order
-}
-
-fn share_equations(problem: Problem, a: Int, b: Int) -> Bool {
-  problem.sums.all(
-    sum => sum.power == :charges or sum.coefficients[a].is_zero() == sum.coefficients[b].is_zero()
-  )
-}
-
-// Gives each particle a turn. Those that aren't scalars have the first. Then, again and again, the
-// `allow` that needs the fewest guesses gives the next to its scalars that don't have one yet.
-fn turns_of(problem: Problem) -> List<Int> {
-  allows = problem.couplings.filter(each => each.rule == :allow)
-  unset = allows.size + 1
-  var turns = problem.particles.map(particle => if particle.is_scalar { unset } else { 0 })
-  for turn in 1..unset {
-    choices = allows.filter_map(each => unknowns(each, index => turns[index] == unset))
-    next = choices.min_by(scalars => guesses(problem, scalars)) else break
-    for scalar in next { turns[scalar] = turn }
-  }
-
-  turns
-}
-
-// Returns the particles that the coupling has to fix, or none if there are none, or if one's
-// weights cancel so that it can't be fixed.
-fn unknowns(coupling: Coupling, is_unknown: fn(Int) -> Bool) -> List<Int>? {
-  var weights = Map<Int, Integer>()
-  for leg in coupling.legs {
-    if not is_unknown(leg.particle) { continue }
-    edit weight = weights.get_or_insert(leg.particle, Integer.from_int(0))
-    weight = weight.add(leg.weight)
-  }
-
-  if weights.is_empty() or weights.any((_, weight) => weight.is_zero()) { return none }
-  weights.keys()
-}
-
-// How many ways there are to choose all of the scalars' charges but the widest, as a logarithm.
-fn guesses(problem: Problem, scalars: [Int]) -> F64 {
-  var total = 0.0, widest = 0.0
-  for index in scalars {
-    scalar = problem.particles[index]
-    range = (2.0 * F64(min(scalar.limit else problem.limit, problem.limit)) + 1.0).ln()
-    total += range * F64(scalar.copies)
-    widest = max(widest, range)
-  }
-
-  total - widest
-}

@@ -298,6 +298,11 @@ pub fn Problem.positions(self) -> List<Int> {
   List.filled_by(@width(), i => i)
 }
 
+// Each position comes once.
+pub spec fn is_order(order: [Int], width: Int) -> Bool {
+  is_permutation(order, range_list(0, width))
+}
+
 pub fn Problem.is_scalar_at(self, position: Int) -> Bool {
   @particles[@particle_at[position]].is_scalar
 }
