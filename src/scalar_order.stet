@@ -3,7 +3,8 @@ import big { Integer }
 import ./coupling { Coupling }
 import ./problem { Problem, is_order }
 
-// The positions' own order, but for the scalars. They're in no sum, so they come last.
+// Returns the positions' own order, but for the scalars. They're in no sum, so they come last, turn
+// by turn. Within a turn the widest comes last, since that's the one that's solved for.
 pub fn scalars_last(problem: Problem) -> List<Int> {
   claim is_order(result, problem.width())
 
@@ -17,18 +18,22 @@ pub fn scalars_last(problem: Problem) -> List<Int> {
 }
 
 // Gives each particle a turn. Those that aren't scalars have the first. Then, again and again, the
-// `allow` that needs the fewest guesses gives the next to its scalars that don't have one yet.
+// `allow` that needs the fewest guesses gives the next to its scalars that don't have one yet. Any
+// that are left share the last.
 fn turns_of(problem: Problem) -> List<Int> {
   allows = problem.couplings.filter(each => each.rule == :allow)
-  unset = allows.size + 1
-  var turns = problem.particles.map(particle => if particle.is_scalar { unset } else { 0 })
-  for turn in 1..unset {
-    choices = allows.filter_map(each => unknowns(each, index => turns[index] == unset))
-    next = choices.min_by(scalars => guesses(problem, scalars)) else break
-    for scalar in next { turns[scalar] = turn }
+  ranges = log_ranges(problem)
+  var turns: List<Int?> =
+    problem.particles.map(particle => if particle.is_scalar { none } else { 0 })
+  var next_turn = 1
+  loop {
+    choices = allows.filter_map(each => unknowns(each, index => turns[index] is none))
+    easiest = choices.min_by(scalars => guesses(problem, ranges, scalars)) else break
+    for scalar in easiest { turns[scalar] = next_turn }
+    next_turn += 1
   }
 
-  turns
+  turns.map(turn => turn else next_turn)
 }
 
 // Returns the particles that the coupling has to fix, or none if there are none, or if one's
@@ -45,14 +50,22 @@ fn unknowns(coupling: Coupling, is_unknown: fn(Int) -> Bool) -> List<Int>? {
   weights.keys()
 }
 
+// For each particle, the logarithm of how many values one of its charges may take.
+fn log_ranges(problem: Problem) -> List<F64> {
+  var ranges = List.filled(problem.particles.size, 0.0)
+  for i, limit in problem.limits {
+    ranges[problem.particle_at[i]] = (2.0 * F64(limit) + 1.0).ln()
+  }
+
+  ranges
+}
+
 // How many ways there are to choose all of the scalars' charges but the widest, as a logarithm.
-fn guesses(problem: Problem, scalars: [Int]) -> F64 {
+fn guesses(problem: Problem, ranges: [F64], scalars: [Int]) -> F64 {
   var total = 0.0, widest = 0.0
   for index in scalars {
-    scalar = problem.particles[index]
-    range = (2.0 * F64(min(scalar.limit else problem.limit, problem.limit)) + 1.0).ln()
-    total += range * F64(scalar.copies)
-    widest = max(widest, range)
+    total += ranges[index] * F64(problem.particles[index].copies)
+    widest = max(widest, ranges[index])
   }
 
   total - widest
