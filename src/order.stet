@@ -1,7 +1,6 @@
 // Chooses the order in which the search settles the charges, by sampling a few orders' searches
-// within a budget. The order changes the search's speed, and never its answer.
-// src/scalar_order.stet gives the first order to try, and src/reorder.stet makes the others from
-// it.
+// within a budget. The first to be tried comes from src/scalar_order.stet, and the others from
+// src/reorder.stet. The order changes the search's speed, and never its answer.
 import ./lattice { Vector, generates }
 import ./problem { Problem, is_order }
 import ./reorder
@@ -80,10 +79,17 @@ fn Trial.new(problem: Problem, rows: [Vector], order: [Int], handicap: F64) -> T
 
   basis = lattice.kernel_in_order(rows, order)
   estimate = search.estimate(problem, basis, min_sample)
-
-  setup = F64(problem.width()).powi(2) * F64(rows.size + 4)
+  setup = steps_to_set_up(problem.width(), rows.size)
   effort = setup + estimate.effort
   Trial { order, basis, handicap, setup, sample_size: min_sample, estimate, effort }
+}
+
+// About how long it takes to find a basis and plan its search. A basis has up to width² entries,
+// and each pass over them is counted as a step for each. Solving a row takes one pass. The others
+// are a rough allowance for making the basis, putting its entries back in order, and planning.
+fn steps_to_set_up(width: Int, row_count: Int) -> F64 {
+  other_passes = 4
+  F64(width).powi(2) * F64(row_count + other_passes)
 }
 
 // A small sample may have missed most of the work, so it can't win against a larger one.

@@ -18,11 +18,10 @@ pub fn moved_past(problem: Problem, order: [Int], position: Int, other: Int) -> 
     order.find_where(i => are_twins(problem, i, other)),
     order.find_last_where(i => are_twins(problem, i, other)),
   ) else panic("each position has a place")
-  ahead = Set.of(order[..if from < first { last + 1 } else { first }])
-  order.sorted_by(i => {
-    if are_twins(problem, i, position) { return 1 }
-    if ahead.has(i) { 0 } else { 2 }
-  })
+  gap = if from < first { last + 1 } else { first }
+  order[..gap].filter(i => not are_twins(problem, i, position))
+    + order.filter(i => are_twins(problem, i, position))
+    + order[gap..].filter(i => not are_twins(problem, i, position))
 }
 
 // Puts lower limits first, so that narrow ranges are guessed and wide ones are solved for.
