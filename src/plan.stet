@@ -1,7 +1,10 @@
 // Plans a search of the lattice that the linear sums leave. Each stage adds a multiple of one basis
 // vector to the charges. Every other condition goes to the last stage that can affect it, where it
-// has just one unknown: an inequality then bounds the multiple, and a sum is a polynomial in it.
-// An `allow` that names a scalar leaves only a few multiples.
+// has just one unknown. There are four kinds:
+// - A bound is an inequality, which narrows the range of the multiple.
+// - An equation is a sum of squares or cubes, which is a polynomial in the multiple.
+// - A pair is two interchangeable charges in different runs, which are tested for their order.
+// - An allow that names a scalar leaves only a few multiples.
 import big { Integer }
 import ./allow { Allow }
 import ./cancel { raised }
@@ -205,6 +208,18 @@ pub fn stages<N: Whole>(problem: Problem, basis: [Vector]) -> List<Stage<N>> {
     allows: [],
   })
 
+  add_bounds(edit planned, problem, basis)
+  add_equations(edit planned, problem, basis)
+  add_pairs(edit planned, problem, basis)
+  add_allows(edit planned, problem, basis)
+  proof routes_from_origin(planned, problem, basis)
+  planned
+}
+
+fn add_bounds<N: Whole>(edit planned: List<Stage<N>>, problem: Problem, basis: [Vector]) {
+  proved require have_width(basis, problem.width()), all_fit(planned, problem, basis)
+  claim if succeeds { all_fit(planned, problem, basis) }
+
   for inequality in inequalities(problem) {
     invariant all_fit(planned, problem, basis)
 
@@ -223,14 +238,24 @@ pub fn stages<N: Whole>(problem: Problem, basis: [Vector]) -> List<Stage<N>> {
     prove bound.fits(problem, basis, last)
     planned[last].bounds.push(bound)
   }
+}
+
+fn add_equations<N: Whole>(edit planned: List<Stage<N>>, problem: Problem, basis: [Vector]) {
+  proved require have_width(basis, problem.width()), all_fit(planned, problem, basis)
+  claim if succeeds { all_fit(planned, problem, basis) }
 
   for sum in problem.sums {
     if sum.power == :charges { continue }
     last = basis.find_last_where(vector => affects(vector, sum)) else continue
     planned[last].equations.push(equation<N>(sum, basis[last]))
   }
+}
 
-  // Without these, particles with nearly the same limit would be tried in every order.
+// Without pairs, particles with nearly the same limit would be tried in every order.
+fn add_pairs<N: Whole>(edit planned: List<Stage<N>>, problem: Problem, basis: [Vector]) {
+  proved require have_width(basis, problem.width()), all_fit(planned, problem, basis)
+  claim if succeeds { all_fit(planned, problem, basis) }
+
   for first, group in problem.groups {
     invariant all_fit(planned, problem, basis)
 
@@ -251,10 +276,6 @@ pub fn stages<N: Whole>(problem: Problem, basis: [Vector]) -> List<Stage<N>> {
       planned[last].pairs.push(pair)
     }
   }
-
-  add_allows(edit planned, problem, basis)
-  proof routes_from_origin(planned, problem, basis)
-  planned
 }
 
 // Solving an `allow` costs as much as many steps, so it's done only for scalars, which come last.

@@ -230,6 +230,8 @@ fn Walk.try_multiples(edit self, problem: Problem, stages: [Stage<N>], low: N, h
 
     @shift(stage, multiple.minus(applied))
     prove worths(@charges) == shifted(start, multiple.worth(), stage.moves)
+
+    // The multiple is a root of a lone equation's polynomial, so only a second equation could fail.
     if @is_in_order(stage) and (stage.equations.size <= 1 or @meets_equations(stage)) {
       @descend(problem, stages[1..])
     }
