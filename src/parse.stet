@@ -3,7 +3,7 @@ import scan { Scanner }
 import unicode
 import ./coupling { Rule }
 import ./problem { Particle, Positive, Power, Problem }
-import ./written { Term, WrittenCoupling, WrittenSum }
+import ./written { WrittenTerm, WrittenCoupling, WrittenSum }
 
 // What's wrong with a file. There's no place if something is missing from the whole of it.
 pub data Mistake { place: scan.Position?, message: Text }
@@ -122,7 +122,7 @@ fn read_sum(edit scanner: Scanner, particles: [Particle]) -> WrittenSum {
   if scanner.skip_to_token() is none { return WrittenSum { power, terms: none } }
   if not scanner.eat_token(":") { fail scanner.error("expected `:` before the sum's terms") }
 
-  var terms = List<Term>()
+  var terms = List<WrittenTerm>()
   while terms.is_empty() or scanner.skip_to_token() is not none {
     (term, name_start) = read_term(edit scanner, particles, is_first: terms.is_empty())
     particle = particles[term.particle]
@@ -146,7 +146,7 @@ fn read_coupling(edit scanner: Scanner, particles: [Particle], rule: Rule) -> Wr
     fail scanner.error("expected `:` before the coupling's terms")
   }
 
-  var terms = List<Term>()
+  var terms = List<WrittenTerm>()
   while terms.is_empty() or scanner.skip_to_token() is not none {
     (term, _) = read_term(edit scanner, particles, is_first: terms.is_empty())
     if scanner.peek() == '.' { fail scanner.error("a coupling can't name just one copy") }
@@ -157,7 +157,7 @@ fn read_coupling(edit scanner: Scanner, particles: [Particle], rule: Rule) -> Wr
 }
 
 // SIGN [N [/ N]] NAME. A first term needs no sign. This also returns where the name starts.
-fn read_term(edit scanner: Scanner, particles: [Particle], is_first: Bool) -> (Term, Size) {
+fn read_term(edit scanner: Scanner, particles: [Particle], is_first: Bool) -> (WrittenTerm, Size) {
   is_negative = scanner.eat_token("-")
   has_sign = is_negative or scanner.eat_token("+")
   if not has_sign and not is_first { fail scanner.error("expected `+` or `-`") }
@@ -176,7 +176,7 @@ fn read_term(edit scanner: Scanner, particles: [Particle], is_first: Bool) -> (T
   particle = find_particle(particles, name)
     else fail scanner.error_at(start, "no particle named {name} is listed above")
   numerator = if is_negative { -magnitude } else { magnitude }
-  (Term { particle, numerator, denominator }, start)
+  (WrittenTerm { particle, numerator, denominator }, start)
 }
 
 // Fails if a number such as 2e-3 or 1.5E+3 is next. With a particle named e, the first would

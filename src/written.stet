@@ -8,9 +8,9 @@ import ./span { Multiple }
 part proofs/written
 
 // A particle, by its index, and its weight in a sum or a coupling.
-pub data Term { particle: Size, numerator: Int, denominator: Positive }
+pub data WrittenTerm { particle: Size, numerator: Int, denominator: Positive }
 
-pub type Terms = List<Term>
+pub type Terms = List<WrittenTerm>
   where every j, later in it {
     every i in 0..j { it[i].particle != later.particle }
   }
@@ -19,7 +19,7 @@ pub type Terms = List<Term>
 pub data WrittenSum { power: Power, terms: Terms? }
 
 // Unlike a sum, a coupling may name a particle more than once.
-pub data WrittenCoupling { rule: Rule, terms: List<Term> }
+pub data WrittenCoupling { rule: Rule, terms: List<WrittenTerm> }
 
 spec data Fraction { numerator: Int, denominator: Int }
 
@@ -38,7 +38,7 @@ spec fn WrittenSum.weight(self, particles: [Particle], particle: Int) -> Fractio
   }
 }
 
-spec fn weight_among(terms: [Term], particle: Int) -> Fraction {
+spec fn weight_among(terms: [WrittenTerm], particle: Int) -> Fraction {
   claim result.denominator >= 1
 
   at = terms.find_where(term => term.particle == particle)
@@ -174,7 +174,7 @@ fn WrittenCoupling.in_integers(self) -> Coupling {
 }
 
 // Returns the least one, though any would give the same catalog.
-fn common_denominator(terms: [Term]) -> Integer {
+fn common_denominator(terms: [WrittenTerm]) -> Integer {
   claim is_common_denominator(result.value(), terms)
 
   var common = Integer.from_int(1)
@@ -208,7 +208,7 @@ fn whole_weights(terms: Terms, common: Integer, particle_count: Size) -> List<In
   weights
 }
 
-fn Term.whole_weight(self, common: Integer) -> Integer {
+fn WrittenTerm.whole_weight(self, common: Integer) -> Integer {
   claim if common.value() > 0 and common.value() % @denominator == 0 {
     result.value() * @denominator == common.value() * @numerator
   }

@@ -11,7 +11,7 @@ spec fn WrittenCoupling.has_whole_form(self, whole: Coupling) -> Bool {
   any scale: Multiple { @scales_to(whole, scale.value) }
 }
 
-spec fn is_common_denominator(common: Int, terms: [Term]) -> Bool {
+spec fn is_common_denominator(common: Int, terms: [WrittenTerm]) -> Bool {
   common > 0 and every term in terms { common % term.denominator == 0 }
 }
 
