@@ -6,13 +6,13 @@
 // - A pair is two interchangeable charges in different runs, which are tested for their order.
 // - An allow that names a scalar leaves only a few multiples.
 import big { Integer }
-import ./allow { Allow }
 import ./cancel { raised }
 import ./catalog { is_answer }
 import ./coupling { Leg }
 import ./lattice { Vector }
 import ./problem { Power, Problem, Sum }
 import ./runs { end_of_run, is_run, starts_run }
+import ./scalar_solver { Allow }
 import ./span { Multiple, Point, have_width, moved, spans, values }
 import ./standard
 import ./whole { Overflow, Whole, worths }
@@ -157,7 +157,7 @@ pub spec fn Route.is_open<N: Whole>(self, stages: [Stage<N>], charges: [Int]) ->
   next = shifted(charges, multiple, stage.moves)
   stage.is_in_bounds(charges, multiple)
     and stage.is_solved(charges, multiple)
-    and allow.are_met(stage.allows, charges, multiple)
+    and scalar_solver.are_met(stage.allows, charges, multiple)
     and stage.is_solved(next, 0)
     and stage.is_in_order(next)
     and @rest().is_open(stages[1..], next)

@@ -2,12 +2,12 @@
 import big { Integer }
 import parallel
 import random { Rng }
-import ./allow
 import ./catalog { is_answer }
 import ./cubic { Cubic }
 import ./lattice { Vector }
 import ./plan { Equation, Route, Stage, shifted, total_after }
 import ./problem { Problem }
+import ./scalar_solver
 import ./span { Multiple, Point }
 import ./standard
 import ./whole { Overflow, Whole, worths }
@@ -197,7 +197,7 @@ inline fn Walk.try_allowed(edit self, problem: Problem, stages: [Stage<N>], low:
   }
 
   if stages[0].allows.is_empty() { return @try_multiples(problem, stages, low, high) }
-  allowed = allow.solutions(stages[0].allows, @charges)
+  allowed = scalar_solver.solutions(stages[0].allows, @charges)
     else return @try_multiples(problem, stages, low, high)
   for done, multiple in allowed {
     invariant @has_returned(old self)

@@ -170,7 +170,7 @@ proof fn route_from<N: Whole>(
 proof fn one_stage_longer<N: Whole>(planned: [Stage<N>], start: [Int], multiple: Int, end: [Int]) {
   require planned.size > 0
   require planned[0].is_in_bounds(start, multiple), planned[0].is_solved(start, multiple)
-  require allow.are_met(planned[0].allows, start, multiple)
+  require scalar_solver.are_met(planned[0].allows, start, multiple)
   require planned[0].is_solved(shifted(start, multiple, planned[0].moves), 0)
   require planned[0].is_in_order(shifted(start, multiple, planned[0].moves))
   require has_route(planned[1..], shifted(start, multiple, planned[0].moves), end)
@@ -259,7 +259,7 @@ proof fn allows_are_settled<N: Whole>(
   require all_fit(planned, problem, basis), have_width(basis, problem.width()), 0 <= k < basis.size
   require is_answer(problem, answer.entries), start.size == problem.width()
   require spans(basis[k + 1..], moved(answer.entries, -1, moved(start, multiple, values(basis[k]))))
-  claim allow.are_met(planned[k].allows, start, multiple)
+  claim scalar_solver.are_met(planned[k].allows, start, multiple)
 
   next = moved(start, multiple, values(basis[k]))
   prove every each in planned[k].allows { each.is_met(start, multiple) } by {

@@ -14,7 +14,7 @@ spec fn starts_well<N: Whole>(
   next = shifted(start, multiple, stages[0].moves)
   is_worth_trying(stages, start, multiple)
     and stages[0].is_solved(start, multiple)
-    and allow.are_met(stages[0].allows, start, multiple)
+    and scalar_solver.are_met(stages[0].allows, start, multiple)
     and stages[0].is_solved(next, 0)
     and stages[0].is_in_order(next)
     and leads_to_answer(route.rest(), problem, stages[1..], next)

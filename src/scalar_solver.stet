@@ -1,9 +1,10 @@
-// Solves an `allow` for the one unknown that it has left, so that the search needn't guess it.
+// Solves an `allow` for a scalar's charge once the other charges are known, so that the search
+// needn't guess it. The charge is found as a multiple of a stage's steps.
 import ./coupling { Leg, can_total }
 import ./span { Multiple, moved }
 import ./whole { Whole, worths }
 
-part proofs/allow
+part proofs/scalar_solver
 
 // An `allow` along a line, where the charges move by some multiple of `steps`.
 pub data Allow<N: Whole> { legs: List<Leg>, particle_at: List<Int>, steps: List<N> }

@@ -1,5 +1,5 @@
 // Why a set of totals can stand for all the choices, after any multiple.
-part of allow
+part of scalar_solver
 
 // After any multiple, whatever the legs can add up to is one of the totals.
 spec fn Allow.is_covered(self, legs: [Leg], charges: [Int], totals: Set<Total<N>>) -> Bool {
