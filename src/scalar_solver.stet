@@ -1,10 +1,10 @@
 // Solves an `allow` for a scalar's charge once the other charges are known, so that the search
 // needn't guess it. The charge is found as a multiple of a stage's steps.
+import big { Integer }
 import ./coupling { Leg, can_total }
 import ./span { Multiple, moved }
+import ./totals { Total, reachable }
 import ./whole { Whole, worths }
-
-part proofs/scalar_solver
 
 // An `allow` along a line, where the charges move by some multiple of `steps`.
 pub data Allow<N: Whole> { legs: List<Leg>, particle_at: List<Int>, steps: List<N> }
@@ -43,71 +43,49 @@ pub fn solutions<N: Whole>(allows: [Allow<N>], charges: [N]) -> List<N>? {
   common
 }
 
-// The total of one choice of copies, which grows by `slope` with each multiple.
-data Total<N: Whole> { start: N, slope: N }
+// Charges that move by `steps` with each multiple.
+data Moving<N: Whole> { charges: [N], steps: [N] }
 
-spec fn Total.after(self, multiple: Int) -> Int { @start.worth() + @slope.worth() * multiple }
+// A total of moving charges, which grows by `slope` with each multiple.
+data Line<N: Whole> { start: N, slope: N }
 
-// As in a coupling's test, choices that have the same total are kept only once.
-fn Allow.totals(self, charges: [N]) -> Set<Total<N>> {
-  require charges.size == @steps.size
-  claim if succeeds { @is_covered(@legs, worths(charges), result) }
+Line<N: Whole> is Total {
+  Charges = Moving<N>
 
-  var totals = Set.of([Total { start: N.exactly(0), slope: N.exactly(0) }])
-  for done, leg in @legs {
-    invariant @is_covered(@legs[..done], worths(charges), totals)
+  spec fn after(self, multiple: Int) -> Int { @start.worth() + @slope.worth() * multiple }
 
-    spec shorter = totals
-    totals = @with_leg(totals, leg, charges)
-    proof one_more_leg(self, done, worths(charges), shorter, totals)
+  spec fn charges_after(moving: Moving<N>, multiple: Int) -> [Int] {
+    moved(worths(moving.charges), multiple, worths(moving.steps))
   }
 
-  totals
-}
+  fn nothing() -> Line<N> { Line { start: N.exactly(0), slope: N.exactly(0) } }
 
-// Adds each of the leg's choices to each of the totals.
-fn Allow.with_leg(self, totals: Set<Total<N>>, leg: Leg, charges: [N]) -> Set<Total<N>> {
-  require charges.size == @steps.size
-  claim if succeeds {
-    @has_choices(result, totals, leg, worths(charges), charges.size)
-  }
-
-  weight = N.narrowed(leg.weight)
-  var longer = Set<Total<N>>()
-  for i, particle in @particle_at {
-    invariant @has_choices(longer, totals, leg, worths(charges), i)
-
-    if particle != leg.particle { continue }
-    term = Total { start: weight.times(charges[i]), slope: weight.times(@steps[i]) }
-    add_shifted(edit longer, totals, term)
-  }
-
-  longer
-}
-
-fn add_shifted<N: Whole>(edit longer: Set<Total<N>>, totals: Set<Total<N>>, term: Total<N>) {
-  claim every total in old longer { longer.has(total) }
-  claim if succeeds {
-    has_shifted(longer, totals, term.start.worth(), term.slope.worth())
-  }
-
-  for total in totals {
-    invariant every kept in old longer { longer.has(kept) }
-    invariant every done in totals {
-      _rest.has(done)
-        or holds(
-          longer,
-          done.start.worth() + term.start.worth(),
-          done.slope.worth() + term.slope.worth(),
-        )
+  fn term(weight: Integer, moving: Moving<N>, position: Size) -> Line<N> {
+    factor = N.narrowed(weight)
+    Line {
+      start: factor.times(moving.charges[position]),
+      slope: factor.times(moving.steps[position]),
     }
-
-    longer.add(Total { start: total.start.plus(term.start), slope: total.slope.plus(term.slope) })
   }
+
+  fn added(self, other: Line<N>) -> Line<N> {
+    Line { start: @start.plus(other.start), slope: @slope.plus(other.slope) }
+  }
+}
+
+fn Allow.totals(self, charges: [N]) -> Set<Line<N>> {
+  require charges.size == @steps.size
+  claim if succeeds {
+    every x: Multiple {
+      @is_met(worths(charges), x.value) == totals.holds(result, x.value, 0)
+    }
+  }
+
+  reachable<Line<N>>(@legs, @particle_at, Moving { charges, steps: @steps })
 }
 
 // Returns the multiples that make some total zero, or none if one is zero whatever the multiple.
-fn roots<N: Whole>(totals: Set<Total<N>>) -> List<N>? {
+fn roots<N: Whole>(totals: Set<Line<N>>) -> List<N>? {
   claim if succeeds and result is some(multiples) {
     every x: Multiple {
       if any total in totals { total.after(x.value) == 0 } { includes(multiples, x.value) }
@@ -134,7 +112,7 @@ fn roots<N: Whole>(totals: Set<Total<N>>) -> List<N>? {
   found.keys()
 }
 
-fn Total.root(self) -> N? {
+fn Line.root(self) -> N? {
   proved require @slope.worth() != 0
   claim if succeeds {
     every x: Multiple {

@@ -1,38 +1,5 @@
-// Why a set of totals can stand for all the choices, and why a factor and swaps keep a coupling
-// met.
+// Why a factor and swaps keep a coupling met.
 part of coupling
-
-// The set has just the totals that the legs can reach.
-spec fn are_totals_of<N: Whole>(
-  totals: Set<N>,
-  legs: [Leg],
-  particle_at: [Int],
-  charges: [Int],
-) -> Bool {
-  every x: Multiple {
-    holds(totals, x.value) == can_total(legs, particle_at, charges, x.value)
-  }
-}
-
-spec fn holds<N: Whole>(totals: Set<N>, number: Int) -> Bool {
-  any total in totals { total.worth() == number }
-}
-
-// The number is one of the totals, plus the leg's term for one of the first `count` charges.
-spec fn is_one_leg_on<N: Whole>(
-  number: Int,
-  totals: Set<N>,
-  leg: Leg,
-  particle_at: [Int],
-  charges: [Int],
-  count: Int,
-) -> Bool {
-  any i, charge in charges {
-    i < count
-      and particle_at.get(i) == leg.particle
-      and holds(totals, number - leg.weight.value() * charge)
-  }
-}
 
 // Moving in this direction changes no charge that a leg could choose.
 pub spec fn leaves_alone(direction: [Int], legs: [Leg], particle_at: [Int]) -> Bool {
