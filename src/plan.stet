@@ -260,8 +260,6 @@ fn add_pairs<N: Whole>(edit planned: List<Stage<N>>, problem: Problem, basis: [V
     invariant all_fit(planned, problem, basis)
 
     for second in end_of_run(problem, first)..group.end {
-      invariant all_fit(planned, problem, basis)
-
       last = basis.find_last_where(
         vector => not (vector[first].is_zero() and vector[second].is_zero())
       ) else continue
@@ -309,8 +307,6 @@ fn inequalities(problem: Problem) -> List<Inequality> {
 
   var all = List<Inequality>()
   for i in 0..problem.width() {
-    invariant every inequality in all { inequality.suits(problem) }
-
     // Charges are sure to descend only within a run.
     is_first = starts_run(problem, i)
     all.push(if is_first { :not_above_limit(i) } else { :not_above_previous(i, i + 1) })
