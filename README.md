@@ -1,11 +1,41 @@
 # Charges That Cancel
 
-`charges` finds whole-number charges for a list of particles that make given sums of charges, squares
-and cubes zero, as the anomalies of a new U(1) force must be. It prints each distinct assignment
-once, smallest first.
+A theorist who proposes a new U(1) force has to give each particle a charge, so that certain sums of
+the charges, their squares and their cubes are zero. `charges` is a command that finds all the ways to
+do that with whole numbers, up to a limit. It prints each distinct assignment once, smallest first.
 
-    stet build -o tmp/charges
-    tmp/charges examples/one-family.txt
+## Running it
+
+You write the particles, the sums and the limit in a text file. This is examples/one-family.txt:
+
+```text
+# A new force X beside one family of the Standard Model, with a right-handed neutrino.
+# Every field is written as left-handed, and Y is the hypercharge.
+limit 4
+
+particle Q multiplicity 6
+particle u multiplicity 3
+particle d multiplicity 3
+particle L multiplicity 2
+particle e
+particle N
+
+sum charges: Q + u + d                           # SU(3)² X
+sum charges: Q + L                               # SU(2)² X
+sum charges: 1/36 Q + 4/9 u + 1/9 d + 1/4 L + e  # Y² X
+sum charges                                      # gravity² X
+sum squares: 1/6 Q - 2/3 u + 1/3 d - 1/2 L + e   # Y X²
+sum cubes                                        # X³
+```
+
+From the top of this project, build the program and run it on that file:
+
+```sh
+stet build -o tmp/charges
+tmp/charges examples/one-family.txt
+```
+
+It prints this catalog:
 
 ```text
 4 assignments with charges from -4 to 4:
@@ -16,16 +46,27 @@ size   Q   u   d   L   e   N
    4   1   0  -2  -3   2   4
 ```
 
-An assignment's size is the largest magnitude of its charges. `--limit N` replaces the problem's size
-limit, and `-` in place of a file reads standard input.
+Each row is an assignment, and its size is the largest magnitude of its charges. The second row is
+B - L. Add `--limit N` to replace the problem's limit, or give `-` in place of a file to read standard
+input.
 
-If there's nothing to list, it says that there's nothing within the limit. Only when the linear sums
-alone force every charge to be zero does it say that there's nothing of any size. Couplings never
-lead to that, even if they contradict each other. It exits with 0 for any of those answers, 1 for a
-mistake in the problem, and 2 for a wrong option or an unreadable file. If its output can't be
-written, as on a full disk, it exits with 101, or 141 for a closed pipe.
+If there's nothing to list, the program says that there's nothing within the limit. Only when the
+linear sums alone force every charge to be zero does it say that there's nothing of any size. It exits
+with 0 for any of those answers, 1 for a mistake in the problem, and 2 for a wrong option or an
+unreadable file. If its output can't be written, as on a full disk, it exits with 101, or 141 for a
+closed pipe.
+
+## Which assignments count as one
+
+Assignments count as one if they differ only by a common factor, which may be negative, or by swapping
+interchangeable particles. Particles are interchangeable if they have the same multiplicity and the
+same weight in every sum, as the copies of one particle always do. But a scalar, and any particle that
+a coupling names, is interchangeable only with its own copies, even if the couplings treat several
+particles alike. The next section explains those words.
 
 ## Writing a problem
+
+Each line of a problem gives a limit, a particle, a sum or a coupling, and `#` begins a comment.
 
 ```text
 limit 6                             # search charges from -6 to 6
@@ -39,25 +80,12 @@ sum squares: 3/7 Q - e              # 3/7 × 6 (Q.1² + Q.2² + Q.3²) - e² = 0
 A sum is over all the particles unless it lists its terms, whose weights may be fractions. **Each
 term is multiplied by its particle's multiplicity,** so leave that out of the weight.
 
-Scientific notation is refused, so write `1/1000 Q` for `1e-3 Q`. In a sum or a coupling, it's a mistake
-for a number to be followed, with no spaces, by `e` or `E`, a sign and a digit, as in `2e-3Q`. If you
-mean a particle named e, add a space: `2e - 3Q` and `2 e-3Q` are two terms, as is `2e-Q`. `2e3` is
-twice a particle named e3.
-
-A name is a letter of any alphabet, and then letters, digits, `_`, `'`, combining marks or the
-subscripts ₀ to ₉, as in `ν̄` or `ν₁`. Spellings that Unicode counts as canonically equivalent, such as
-`ū` as one character or two, are one name, which is printed as its `particle` or `scalar` line has it.
-`ν₁` and `ν1` are different names, and `e^c` is refused.
-
-Particles are interchangeable if they have the same multiplicity and the same weight in every sum, as
-copies always do. Assignments count as one if they differ only by swapping such particles, or by a
-common factor, which may be negative.
-
-## A limit for one particle
+### A limit for one particle
 
 A `particle` or `scalar` line may take `limit N`, in any order with `multiplicity` and `copies`. It
 bounds the magnitude of each of that particle's charges, once common factors are removed.
-examples/wide-neutrinos.txt keeps three families within 1 and lets the neutrinos go up to 100:
+With lines such as these, examples/wide-neutrinos.txt keeps three families within 1 and lets the
+neutrinos go up to 100:
 
 ```text
 limit 100
@@ -66,8 +94,8 @@ particle N copies 3
 ```
 
 The problem's limit is still needed and still bounds every charge, and it's the only one that
-`--limit` replaces. The heading names each particle whose own limit is below it. A particle's limit
-that isn't below it changes neither the answer nor the speed.
+`--limit` replaces. The heading names each particle whose own limit is below the problem's. Any other
+particle's limit changes neither the answer nor the speed.
 
 A limit doesn't change which particles are interchangeable. An assignment is listed once if any of
 its swaps is within the limits, and is printed in an order that is:
@@ -86,12 +114,14 @@ size   a  b.1  b.2
    3   1    2   -3
 ```
 
-## Couplings and scalars
+### Couplings and scalars
 
-`allow:` and `forbid:` take terms as a sum does, but a name may appear more than once, and
-multiplicity isn't counted. Each term stands for its weight times the charge of any one copy of its
-particle. Terms choose independently, and may choose the same copy. `allow` is met if some choice
-totals exactly zero, and `forbid` if none does. Only assignments that meet every such line are listed.
+A coupling is a line that begins with `allow:` or `forbid:`. It takes terms as a sum does, but a name
+may appear more than once, and multiplicity isn't counted. Each term stands for its weight times the
+charge of any one copy of its particle. Terms choose independently, and may choose the same copy.
+`allow` is met if some choice totals exactly zero, and `forbid` if none does. Only assignments that
+meet every coupling are listed. Couplings never lead the program to say that there's nothing of any
+size, even if they contradict each other.
 
 **To ask for a chiral set,** forbid a bare mass. `forbid: x` would rule out a zero charge, and
 `forbid: x + x` rules out opposite pairs as well. This is examples/chiral.txt:
@@ -137,7 +167,17 @@ size   Q   u   d   L   e   N   H
 
 With three families, each `allow` asks that at least one choice of families can couple.
 
-A scalar, and any particle that a coupling names, is interchangeable only with its own copies.
+### Names and numbers
+
+A name is a letter of any alphabet, and then letters, digits, `_`, `'`, combining marks or the
+subscripts ₀ to ₉, as in `ν̄` or `ν₁`. Spellings that Unicode counts as canonically equivalent, such as
+`ū` as one character or two, are one name, which is printed as its `particle` or `scalar` line has it.
+`ν₁` and `ν1` are different names, and `e^c` is refused.
+
+Scientific notation is refused, so write `1/1000 Q` for `1e-3 Q`. In a sum or a coupling, it's a mistake
+for a number to be followed, with no spaces, by `e` or `E`, a sign and a digit, as in `2e-3Q`. If you
+mean a particle named e, add a space: `2e - 3Q` and `2 e-3Q` are two terms, as is `2e-Q`. `2e3` is
+twice a particle named e3.
 
 ## How it searches
 
@@ -158,9 +198,12 @@ They're tested on each assignment as it's found, so those that they drop take no
 test keeps each distinct total of its terms, which is costly only if it has dozens of terms with
 different weights, for particles with several copies.
 
-These searches can still be slow because of limits, scalars or the order of the lines:
+### Searches that can still be slow
+
+The program prints nothing while it searches, so it gives no warning of these:
 - **Interchangeable particles with nearly the same limit.** Their order is then less certain, so five
-  fermions with limits from 196 to 200 take seven times as long as with 200 for all.
+  fermions with limits from 196 to 200 take seven times as long as with 200 for all. The cost grows
+  with the number of such particles.
 - **Several wide particles in a bad order.** With no tighter limits, the file's order is used as it
   is. With some, only so many orders are tried, and samples can mislead, so the best may be missed.
   That's also how one more limit can slow a problem that already has some, which was seen to cost a
@@ -171,21 +214,28 @@ These searches can still be slow because of limits, scalars or the order of the 
   `allow: b + S - T`. Giving such a scalar a limit helps.
 - **Many scalars with several choices each.** Every combination of them is tried, even if a `forbid`
   or a coupling with no scalar then drops it.
+- **Hundreds of copies, even at a limit of 1.** `particle x copies 500` with only `sum squares` takes
+  about 25 s to find nothing.
+
+### Time and memory
 
 The time grows as a power of the limit, with one factor for each unknown that has to be guessed. The
 catalog is held in memory until the search ends, so one that outgrows memory gets the run killed with
-nothing printed. A problem whose charges alone couldn't fit, which takes many thousands, is refused.
-On four cores, from the fastest machine that was tried to the slowest:
+nothing printed. Setting `STET_MEMORY` doesn't bound the catalog. A problem whose charges alone couldn't
+fit, which takes many thousands, is refused.
+
+These problems from examples/ were all timed on one machine with four cores. The Higgs's lines are the
+five that are shown above.
 
 | Problem | Limit | Assignments | Time | Memory |
 |-|-:|-:|-:|-:|
-| examples/five-fermions.txt | 1000 | 307,838 | 6 to 16 s | 45 MB |
-| examples/three-families.txt, with 18 charges | 7 | 1,358,387 | 14 to 33 s | 310 MB |
-| The same with the Higgs's lines above, on one machine | 7 | 954,197 | 34 s | 220 MB |
-| examples/wide-neutrinos.txt, on one machine | 100 | 8 | under 0.1 s | 2 MB |
-| The same | 300,000 | 8 | 5 s | 7 MB |
-| The same with N listed first | 1000 | 8 | under 0.1 s | 3 MB |
-| The same with the Higgs's lines, and a scalar for `N + N + S` | 300 | 24 | 0.1 s | 3 MB |
+| five-fermions.txt | 1,000 | 307,838 | 12 s | 46 MB |
+| three-families.txt, which has 18 charges | 7 | 1,358,387 | 30 s | 320 MB |
+| three-families.txt with the Higgs's lines | 7 | 954,197 | 25 s | 230 MB |
+| wide-neutrinos.txt | 100 | 8 | under 0.1 s | 3 MB |
+| wide-neutrinos.txt | 300,000 | 8 | 4 s | 7 MB |
+| wide-neutrinos.txt with N listed first | 1,000 | 8 | under 0.1 s | 3 MB |
+| wide-neutrinos.txt with the Higgs's lines, `scalar S` and `allow: N + N + S` | 300 | 24 | under 0.1 s | 3 MB |
 
 ## What's proved and what's tested
 
@@ -193,7 +243,7 @@ The proofs begin with the particles, terms and limits that the parser has read, 
 answer that's handed over to be printed. They're about runs that finish, and rely on the claims of
 Stet's own libraries, such as its big integers. `stet prove --list-claims` lists the claims.
 
-**Proved of the problem that's solved** (`to_problem` in src/written.stet):
+**This is proved of the problem that's solved,** which `to_problem` in src/written.stet makes:
 - It has one charge for each copy of each particle, under that copy's name.
 - Each charge's limit is the lower of the problem's limit and its particle's own.
 - Each of its sums is yours, with your weights, fractions and multiplicities, times a positive number.
@@ -202,7 +252,7 @@ Stet's own libraries, such as its big integers. `stet prove --list-claims` lists
 - Two charges may be swapped just if they're copies of one particle, or else neither particle is a
   scalar or named in a coupling, and they have the same multiplicity and the same weight in every sum.
 
-**Proved of its answer** (`solve` in src/solve.stet):
+**This is proved of its answer,** which `solve` in src/solve.stet finds:
 - It's "nothing of any size" exactly when only zeros cancel the linear sums, however large the charges.
 - Otherwise no assignment is missing. If charges within their limits cancel every sum, meet every coupling
   and aren't all zero, then a common factor and swaps turn them into a listed assignment. This covers
@@ -211,7 +261,7 @@ Stet's own libraries, such as its big integers. `stet prove --list-claims` lists
   the split among the cores.
 - A common factor and swaps never change whether the couplings are met.
 
-**Checked on every run,** before anything is printed:
+**These rules are checked on every run,** before anything is printed:
 - Each assignment makes every sum zero, and meets every `allow` and `forbid`.
 - Its charges are within their limits, have no common factor and aren't all zero.
 - No two assignments differ only by a common factor and swaps, even between particles with different
@@ -221,18 +271,21 @@ Stet's own libraries, such as its big integers. `stet prove --list-claims` lists
 The program stops if the check fails. It's proved that a catalog which passes keeps all four rules,
 however large the numbers.
 
-**Only tested:**
-- Reading the file's text into particles, terms and limits, and so matching the spellings of names, and
-  refusing scientific notation or a scalar in a sum.
-- The options, the exit codes and printing, including the limits that the heading names.
-- That a run finishes: the search ends, and neither it nor the check stops the program.
-- Speed and memory, including that the last unknown is found as a root and that dropped assignments
+**The rest is only tested:**
+- The file's text is read into the right particles, terms and limits. That includes matching the
+  spellings of names, and refusing scientific notation or a scalar in a sum.
+- The options, the exit codes and the printing are as described, including the limits that the heading
+  names.
+- A run finishes: the search ends, and neither it nor the check stops the program.
+- A search doesn't waste time or memory: the last unknown is found as a root, and dropped assignments
   aren't kept. Random problems test that a particle's limit adds little to a search's steps, that a
   wide particle may be listed anywhere among tight ones, and that fixed scalars aren't guessed.
-- The order of the columns, and of assignments that have the same size.
+- The columns, and assignments that have the same size, are in the order that NOTES.md gives.
 
 The tests write out random problems, and compare the printed table with a model that tries every
 assignment. They draw copies, fractions and sums with no terms, from two charges with a limit of up to
 400 to nine with a limit of 1, and scalars, couplings and particles' own limits for up to six charges.
 The built program is also run on larger problems with known answers, such as three families of the
 Standard Model.
+
+To run all the proofs and tests, run `stet prove --thorough`, and then `stet test --thorough --scripts`.
